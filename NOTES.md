@@ -1,0 +1,20 @@
+# Notes
+
+## Open questions about the spec
+- **What makes a model implausible?** Only the user knows the process, so they say how far a unit
+  step in the command can move the reading in a given time. A model is implausible if it predicts
+  anything else, pushes the wrong way in the long run, or has a weight that isn't finite.
+- **Which inputs have to vary?** We take them to be the process's inputs, which are the commands.
+  Readings that move under a steady command say nothing about what a command does.
+- **Does a rejected redesign count toward the spacing?** We take it that it does, and that the first
+  design counts too.
+
+## Rules that must always hold
+1. A nearly singular or implausible model never gets to run my process. I'm told why, and the last
+   accepted controller stays in charge.
+2. While the commands hardly vary, the model doesn't change at all.
+3. Redesigns are always at least my chosen number of samples apart.
+4. Every command is a real number that my actuator can take.
+5. An accepted controller gives its model the response that I chose, so I get that response back
+   after the process changes.
+6. A reading that my sensor couldn't have given never changes the model, the controller or the command.
