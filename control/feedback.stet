@@ -1,0 +1,94 @@
+// Runs a controller. All that's remembered between samples is kept here, in the process's own
+// units, so the controller can be replaced without a jump in the command.
+import ../numeric/range { Range }
+import ../numeric/signals { History, Smoother }
+import ./design { Controller }
+
+pub data Sample { setpoint: F64, reading: F64 }
+
+pub type Feedback {
+  pub readonly limits: Range,
+  // The command that the actuator has now.
+  pub readonly command: F64,
+  pub readonly last_sample: Sample? = none,
+  // What the controller last asked for, which the actuator may not have been given.
+  wanted: F64,
+  pole: F64,
+  // Turns setpoints into targets, with a lag for each order past the first. To follow a bare step,
+  // a process of a higher order would need a violent kick.
+  setpoint_smoother: Smoother,
+  targets: History,
+  readings: History,
+  commands: History,
+}
+  claim @limits.low <= @command <= @limits.high
+
+// Every controller that it runs has to be for a model of the same shape as this one's.
+pub fn Feedback.new(controller: Controller, pole: F64, limits: Range, command: F64) -> Feedback {
+  require limits.has(command)
+
+  Feedback {
+    limits,
+    command,
+    wanted: command,
+    pole,
+    setpoint_smoother: Smoother(pole, controller.model.order() - 1),
+    targets: History(controller.t.size),
+    readings: History(controller.s.size),
+    commands: History(controller.r.size),
+  }
+}
+
+// Moves on by one sample and updates the command. If the arithmetic overflows, it holds the
+// command and returns false.
+pub fn Feedback.respond(edit self, controller: Controller, sample: Sample) -> Bool {
+  is_finite = @advance(controller, sample)
+  if is_finite { @command = @wanted.clamp(@limits.low, @limits.high) }
+  is_finite
+}
+
+// Moves on by one sample that had no reading, and holds the command.
+pub fn Feedback.coast(edit self, controller: Controller) {
+  if @last_sample is some(sample) { _ = @advance(controller, sample) }
+}
+
+pub fn Feedback.override(edit self, command: F64) {
+  require @limits.has(command)
+
+  @command = command
+}
+
+fn Feedback.advance(edit self, controller: Controller, sample: Sample) -> Bool {
+  if @last_sample is none { @rest_at(sample.reading) }
+  @last_sample = sample
+  @targets.push(@setpoint_smoother.smooth(sample.setpoint))
+  @readings.push(sample.reading)
+  @commands.push(@command)
+
+  // What the actuator wasn't given fades at the chosen rate, so that it can't wind up.
+  shortfall = @pole * (@wanted - @command)
+  wanted = @command + @change_in_command(controller) + shortfall
+  @wanted = if wanted.is_finite() { wanted } else { @command }
+  wanted.is_finite()
+}
+
+fn Feedback.rest_at(edit self, reading: F64) {
+  @setpoint_smoother.rest_at(reading)
+  @targets.rest_at(reading)
+  @readings.rest_at(reading)
+  @commands.rest_at(@command)
+}
+
+fn Feedback.change_in_command(self, controller: Controller) -> F64 {
+  targets = @targets.newest_first
+  readings = @readings.newest_first
+  commands = @commands.newest_first
+
+  // T and S have the same sum, so any level can serve as zero. With the target as zero, a loop at
+  // rest gets no change at all from rounding.
+  var change = 0.0
+  for age, weight in controller.t { change += weight * (targets[age] - targets[0]) }
+  for age, weight in controller.s { change -= weight * (readings[age] - targets[0]) }
+  for age, weight in controller.r[1..] { change -= weight * (commands[age] - commands[age + 1]) }
+  change
+}

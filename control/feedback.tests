@@ -1,0 +1,94 @@
+import ../helpers { Kind, Process, are_near, chosen_response }
+import ../numeric/polynomial { pole_of }
+import ./design { Requirements }
+import ./model { Model }
+import ./plausibility { PlausibleStep }
+
+const time_constant = 8.0
+
+// A process under a controller that was designed from its true model.
+type Rig { process: Process, controller: Controller, feedback: Feedback }
+
+fn Rig.new(truth: Model, limit: F64 = 1e6) -> Rig {
+  moves = if truth.drive() > 0.0 { Range(1e-9, 1e9) } else { Range(-1e9, -1e-9) }
+  needs = Requirements {
+    pole: pole_of(time_constant),
+    plausible_step: PlausibleStep { after: 20, moves },
+    max_condition: 1e9,
+    max_sensitivity: 1e3,
+  }
+
+  controller = design.design(truth, needs)
+  feedback = Feedback(controller, needs.pole, Range(-limit, limit), 0.0)
+  Rig { process: Process { truth }, controller, feedback }
+}
+
+fn Rig.run(edit self, setpoint: F64, samples: Size) {
+  for _ in 0..samples {
+    expect @feedback.respond(@controller, Sample { setpoint, reading: @process.reading() })
+    @process.apply(@feedback.command)
+  }
+}
+
+test "every kind of process gets the chosen response" {
+  truth = each(Kind.all).model()
+  var rig = Rig(truth)
+  rig.run(1.0, 100)
+  expect are_near(rig.process.readings, chosen_response(truth, time_constant, 100), 1e-9)
+}
+
+type Picks = List<u8> where 1 <= it.size <= 3
+
+test "any lags with any delay get the chosen response" (lags: Picks, delay: u8) {
+  truth = Model.lags(2.0, lags.map(pick => F64(pick) / 4.0 + 1.0), delay)
+  var rig = Rig(truth)
+  rig.run(1.0, 400)
+  expect are_near(rig.process.readings, chosen_response(truth, time_constant, 400), 1e-6)
+}
+
+test "the error from a load dies away at the chosen rate" {
+  var rig = Rig(each(Kind.all).model())
+  rig.process.load = 1.0
+  rig.run(0.0, 160)
+
+  // Twenty time constants shrink an error by 2e-9. Poles that coincide give a little of that back.
+  expect rig.process.readings.any(reading => reading.abs() > 0.1)
+  expect rig.process.reading().abs() < 1e-6
+}
+
+test "a command that's held at its limit doesn't wind up" {
+  var rig = Rig(each(Kind.slow, :quick, :two_lags).model(), limit: 1.0)
+  rig.run(5.0, 1000)
+  expect rig.feedback.command == 1.0
+
+  rig.run(0.5, 100)
+  expect rig.process.reading().is_near(0.5, 0.01)
+  expect rig.process.readings.last_items(100).all(reading => reading > 0.499)
+}
+
+test "a tank that fills at the pump's limit doesn't overshoot" {
+  var rig = Rig(Kind.integrating.model(), limit: 1.0)
+  rig.run(10.0, 400)
+  expect rig.process.readings.all(reading => reading <= 10.000001)
+  expect rig.process.reading().is_near(10.0, 1e-6)
+}
+
+test "a loop at rest keeps its command, from the start and under a new controller" {
+  first = Rig(Model.lags(1.0, [20.0, 5.0])).controller
+  second = Rig(Model.lags(9.0, [3.0, 40.0])).controller
+  var feedback = Feedback(first, 0.9, Range(0.0, 100.0), 37.0)
+  for controller in [first, first, second, second] {
+    expect feedback.respond(controller, Sample { setpoint: 1e9, reading: 1e9 })
+    expect feedback.command == 37.0
+  }
+}
+
+test "an overflow holds the command, and passes" {
+  var rig = Rig(Kind.slow.model())
+  expect not rig.feedback.respond(rig.controller, Sample { setpoint: 1e308, reading: 0.0 })
+  expect rig.feedback.command == 0.0
+
+  expect not rig.feedback.respond(rig.controller, Sample { setpoint: 0.0, reading: 0.0 })
+  rig.run(1.0, 200)
+  expect rig.process.reading().is_near(1.0, 1e-6)
+}

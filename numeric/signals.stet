@@ -1,0 +1,36 @@
+// A signal's last few values.
+pub type History { pub readonly newest_first: List<F64> }
+
+pub fn History.new(size: Size) -> History { History { newest_first: List.filled(size, 0.0) } }
+
+pub fn History.push(edit self, value: F64) {
+  @newest_first.insert(0, value)
+  _ = @newest_first.pop()
+}
+
+// Makes it as if the signal had always had this value.
+pub fn History.rest_at(edit self, value: F64) {
+  for edit each in @newest_first { each = value }
+}
+
+// A low-pass filter, made of equal lags in a row. With none, it leaves a signal as it is.
+pub type Smoother { pole: F64, lags: List<F64> }
+
+pub fn Smoother.new(pole: F64, lag_count: Size) -> Smoother {
+  Smoother { pole, lags: List.filled(lag_count, 0.0) }
+}
+
+pub fn Smoother.smooth(edit self, value: F64) -> F64 {
+  var passed = value
+  for edit lag in @lags {
+    lag += (1.0 - @pole) * (passed - lag)
+    passed = lag
+  }
+
+  passed
+}
+
+// Makes it as if the signal had always had this value.
+pub fn Smoother.rest_at(edit self, value: F64) {
+  for edit lag in @lags { lag = value }
+}
