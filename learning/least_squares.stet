@@ -1,0 +1,75 @@
+// Recursive least squares with forgetting. The covariance is kept as Bierman's factors U D U',
+// since rounding can turn the textbook form's variances negative.
+import math
+
+pub type Fit {
+  pub readonly weights: List<F64>,
+  // What each new sample multiplies the importance of all the earlier ones by.
+  forgetting: F64,
+  columns: List<Column>,
+}
+
+// One weight's part of the covariance.
+type Column {
+  // The entries of U above its diagonal of ones.
+  above: List<F64>,
+  // The entry of D.
+  variance: F64,
+  // Forgetting inflates the variance of whatever the samples say nothing about. With no ceiling,
+  // the next bit of noise would throw the fit far off.
+  ceiling: F64,
+}
+
+// A variance says how unsure a weight's guess is, as a multiple of the variance of a sample's
+// error.
+pub fn Fit.new(guess: [F64], variances: [F64], forgetting: F64) -> Fit {
+  require guess.size == variances.size
+
+  columns = List.filled_by(guess.size, index => Column {
+    above: List.filled(index, 0.0),
+    variance: variances[index],
+    ceiling: variances[index],
+  })
+
+  Fit { weights: copy guess, forgetting, columns }
+}
+
+// Returns the fit with one more sample in it, or none if the arithmetic overflows.
+pub fn Fit.refined(self, inputs: [F64], output: F64) -> Fit? {
+  var next = copy self
+  gains = next.shrink_covariance(inputs)
+  error = output - math.dot(@weights, inputs)
+  for index, gain in gains { next.weights[index] += gain * error }
+  if next.is_sound() { next } else { none }
+}
+
+// Returns how far each weight should move for each unit of the sample's error.
+fn Fit.shrink_covariance(edit self, inputs: [F64]) -> List<F64> {
+  var gains = List<F64>(), error_variance = @forgetting
+  for index, input in inputs {
+    edit column = @columns[index]
+    projected = input + math.dot(column.above, inputs[..index])
+    gain = column.variance * projected
+    for row in 0..index {
+      entry = column.above[row]
+      column.above[row] -= gains[row] * projected / error_variance
+      gains[row] += entry * gain
+    }
+
+    gains.push(gain)
+    widened = error_variance + projected * gain
+    column.variance =
+      min(column.variance * (error_variance / widened) / @forgetting, column.ceiling)
+    error_variance = widened
+  }
+
+  gains.map(gain => gain / error_variance)
+}
+
+// A variance of 0 would fix its weight for good.
+fn Fit.is_sound(self) -> Bool {
+  @weights.all(weight => weight.is_finite())
+    and @columns.all(
+      column => column.variance > 0.0 and column.above.all(entry => entry.is_finite())
+    )
+}

@@ -1,0 +1,56 @@
+import random
+import ../helpers { are_near }
+import ../numeric/matrix { Matrix }
+
+data Row { inputs: List<F64>, output: F64 }
+
+// Least squares all at once, by the normal equations, starting from a guess of 0.
+fn batch_fit(rows: [Row], variance: F64, forgetting: F64) -> List<F64> {
+  size = rows[0].inputs.size
+  prior = forgetting.powi(rows.size) / variance
+  normal = Matrix.new(size, (i, j) => {
+    faded_sum(rows, forgetting, row => row.inputs[i] * row.inputs[j])
+      + if i == j { prior } else { 0.0 }
+  })
+
+  inverse = normal.inverse() else panic("the prior makes it invertible")
+  inverse.times(
+    List.filled_by(size, i => faded_sum(rows, forgetting, row => row.inputs[i] * row.output))
+  )
+}
+
+fn faded_sum(rows: [Row], forgetting: F64, term: fn(Row) -> F64) -> F64 {
+  var sum = 0.0
+  for row in rows { sum = sum * forgetting + term(row) }
+  sum
+}
+
+test "one sample at a time gives the same fit as all at once" (seed: Int) {
+  (size, forgetting) = (each(1, 2, 5), each(1.0, 0.9))
+  var rng = random.new(seed), rows = List<Row>()
+  var fit = Fit(List.filled(size, 0.0), List.filled(size, 100.0), forgetting)
+
+  // The batch has no ceiling, which is tested below.
+  for edit column in fit.columns { column.ceiling = F64.infinity() }
+  for _ in 0..20 {
+    row = Row { inputs: List.filled_by(size, _ => rng.normal()), output: rng.normal() }
+    fit = fit.refined(row.inputs, row.output) else panic("these are small numbers")
+    rows.push(row)
+    expect are_near(fit.weights, batch_fit(rows, 100.0, forgetting), 1e-9)
+  }
+}
+
+test "a weight that samples say nothing about doesn't become jumpy" {
+  var fit = Fit([0.0, 3.0], [1.0, 1.0], 0.9)
+  for _ in 0..10_000 {
+    fit = fit.refined([1.0, 0.0], 2.0) else panic("the covariance blew up")
+  }
+
+  fit = fit.refined([1.0, 1e-6], 2.01) else panic("the covariance blew up")
+  expect are_near(fit.weights, [2.0, 3.0], 0.002)
+}
+
+test "a sample that overflows is refused" {
+  fit = Fit([0.0, 3.0], [1.0, 1.0], 0.9)
+  expect fit.refined([1.0, each(1e200, F64.infinity(), F64.nan())], 1.0) is none
+}
