@@ -1,0 +1,73 @@
+// Decides which samples are worth learning from.
+
+pub type Verdict = open | too_little_variation | disturbed
+
+pub type Gate {
+  pub readonly min_variation: F64,
+  // How many commands are judged together, and how long a disturbance takes to pass.
+  pub readonly window: Size,
+  // The last `window` commands, oldest first.
+  pub readonly recent: List<F64> = [],
+  was_varied: Bool = false,
+  // For this many more samples, commands that begin to vary do so because the user asked.
+  prompted_for: Size = 0,
+  disturbed_for: Size = 0,
+}
+
+pub fn Gate.new(min_variation: F64, window: Size) -> Gate {
+  claim identical(result.min_variation, min_variation) and result.window == window
+
+  Gate { min_variation, window }
+}
+
+// Notes that the user has asked for a move.
+pub fn Gate.prompt(edit self) { @prompted_for = @window }
+
+// Notes that the next samples will show something other than what the commands did.
+pub fn Gate.disturb(edit self) { @disturbed_for = @window }
+
+// Takes the command that the process was given since the last sample, and judges this sample.
+pub fn Gate.judge(edit self, command: F64) -> Verdict {
+  spec all = old @recent + [command]
+
+  claim identical(@recent, all[max(0, all.size - @window)..])
+  claim if @is_quiet() { result == :too_little_variation }
+
+  @recent.push(command)
+  if @recent.size > @window { @recent.remove_range(0, @recent.size - @window) }
+
+  // Commands that start to move unasked are answering a change of load. A fit would take the
+  // reading's move for their doing.
+  is_varied = has_variation(@recent, @min_variation)
+  if is_varied and not @was_varied and @prompted_for == 0 { @disturb() }
+  @was_varied = is_varied
+
+  is_disturbed = @disturbed_for > 0
+  if is_disturbed { @disturbed_for -= 1 }
+  if @prompted_for > 0 { @prompted_for -= 1 }
+  if not is_varied { :too_little_variation } else if is_disturbed { :disturbed } else { :open }
+}
+
+// No two of the recent commands are as far apart as the user's threshold.
+pub spec fn Gate.is_quiet(self) -> Bool {
+  every a in @recent {
+    every b in @recent { a - b < @min_variation }
+  }
+}
+
+// A steady ramp doesn't count. It's how the loop answers a slow drift, and as the reading stays
+// still, a fit would conclude that commands do nothing.
+fn has_variation(commands: [F64], enough: F64) -> Bool {
+  spans(commands, enough) and spans(without_trend(commands), enough)
+}
+
+fn spans(values: [F64], distance: F64) -> Bool {
+  values.max() is some(highest) and values.min() is some(lowest) and highest - lowest >= distance
+}
+
+// Takes away the slope of the line from the first value to the last.
+fn without_trend(values: [F64]) -> List<F64> {
+  if values.size < 2 { return copy values }
+  slope = (values[values.size - 1] - values[0]) / F64(values.size - 1)
+  List.filled_by(values.size, index => values[index] - slope * F64(index))
+}
