@@ -1,0 +1,58 @@
+import random
+import ../helpers { Kind, Process, are_near }
+
+fn learner_for(truth: Model, memory: F64? = none) -> Learner {
+  guess = Model {
+    reading_weights: List.filled(truth.order(), 0.1),
+    command_weights: List.filled(truth.command_weights.size, 0.2),
+    delay: truth.delay,
+  }
+
+  Learner(guess, 8.0, 0.01, memory)
+}
+
+fn shake(edit learner: Learner, edit process: Process, samples: Size) {
+  var rng = random.new(1)
+  for _ in 0..samples {
+    command = rng.normal()
+    process.apply(command)
+    _ = learner.observe(command, process.reading())
+  }
+}
+
+fn has_found(learner: Learner, truth: Model) -> Bool {
+  are_near(learner.model.reading_weights, truth.reading_weights, 1e-4)
+    and are_near(learner.model.command_weights, truth.command_weights, 1e-4)
+}
+
+test "every kind of process is learned, despite a steady load" {
+  truth = each(Kind.all).model()
+  var learner = learner_for(truth), process = Process { truth, load: 3.0 }
+  shake(edit learner, edit process, 500)
+  expect has_found(learner, truth)
+}
+
+test "a change is followed, unless the memory is endless" {
+  (memory, follows) = each((30.0, true), (F64.infinity(), false))
+  var process = Process { truth: Model.lags(1.0, [20.0]) }
+  var learner = learner_for(process.truth, memory)
+  shake(edit learner, edit process, 500)
+  process.truth = Model.lags(4.0, [5.0])
+  shake(edit learner, edit process, 500)
+  expect has_found(learner, process.truth) == follows
+}
+
+test "under a steady command, no reading changes the fit" (readings: List<F64>) {
+  var learner = learner_for(Kind.slow.model())
+  before = copy learner
+  for reading in readings { expect learner.observe(2.0, reading) == :frozen }
+  expect learner.model == before.model and learner.fit == before.fit
+}
+
+test "a sample that overflows leaves the model alone" {
+  var process = Process { truth: Kind.slow.model() }
+  var learner = learner_for(process.truth)
+  shake(edit learner, edit process, 500)
+  expect learner.observe(1e300, 0.0) == :overflowed
+  expect has_found(learner, process.truth)
+}
