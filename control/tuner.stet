@@ -1,0 +1,56 @@
+// Decides when to redesign, and keeps the last controller that was accepted.
+import ./design { Controller, Rejection, Requirements }
+import ./model { Model }
+
+pub type Redesign = not_due | accepted | rejected(Rejection)
+
+pub type Tuner {
+  pub readonly needs: Requirements,
+  pub readonly interval: Size,
+  pub readonly controller: Controller,
+  // Why the latest redesign was rejected, if it was.
+  pub readonly rejection: Rejection? = none,
+  // The samples since the latest design, whether or not it was accepted.
+  pub readonly elapsed: Int = 0,
+  // Whether the model has learned since then. If not, a redesign would give the same answer.
+  is_stale: Bool = false,
+}
+  claim @controller.meets(@needs)
+
+pub fn Tuner.new(guess: Model, needs: Requirements, interval: Size) -> Tuner fails Rejection {
+  claim if succeeds {
+    identical(result.needs, needs) and result.interval == interval and result.elapsed == 0
+  }
+
+  Tuner { needs, interval, controller: design.design(guess, needs) }
+}
+
+// Moves on by one sample, and redesigns if it's time to.
+pub fn Tuner.tick(edit self, model: Model, has_learned: Bool) -> Redesign {
+  spec is_due = (has_learned or old @is_stale) and old @elapsed + 1 >= old @interval
+
+  claim (result is not :not_due) == is_due
+  claim @elapsed == if is_due { 0 } else { old @elapsed + 1 }
+  claim if result is :accepted {
+    identical(@controller.model, model)
+  } else {
+    identical(@controller, old @controller)
+  }
+
+  @elapsed += 1
+  if has_learned { @is_stale = true }
+  if not @is_stale or @elapsed < @interval { return :not_due }
+
+  @elapsed = 0
+  @is_stale = false
+  @controller = design.design(model, @needs) catch why {
+    @rejection = why
+    return :rejected(why)
+  }
+
+  @rejection = none
+  :accepted
+}
+
+// Moves on by one sample that had no reading.
+pub fn Tuner.miss(edit self) { @elapsed += 1 }
