@@ -58,17 +58,17 @@ Rejection is Shown {
   }
 }
 
-pub spec fn Controller.meets(self, needs: Requirements) -> Bool {
-  needs.plausible_step.allows(@model)
-    and @condition <= needs.max_condition
-    and @sensitivity <= needs.max_sensitivity
+pub spec fn Requirements.are_met_by(self, controller: Controller) -> Bool {
+  @plausible_step.allows(controller.model)
+    and controller.condition <= @max_condition
+    and controller.sensitivity <= @max_sensitivity
 }
 
 // Gives the loop one pole at the chosen place, and the model's own poles, pulled in until none is
 // slower than that. Putting them all at the chosen place would spend feedback on slowing a quick
 // process down, which makes a loop fragile.
 pub fn design(model: Model, needs: Requirements) -> Controller fails Rejection {
-  claim if succeeds { identical(result.model, model) and result.meets(needs) }
+  claim if succeeds { identical(result.model, model) and needs.are_met_by(result) }
 
   if needs.plausible_step.objection(model) is some(why) { fail :implausible(why) }
 

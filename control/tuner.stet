@@ -15,7 +15,7 @@ pub type Tuner {
   // Whether the model has learned since then. If not, a redesign would give the same answer.
   is_stale: Bool = false,
 }
-  claim @controller.meets(@needs)
+  claim @needs.are_met_by(@controller)
 
 pub fn Tuner.new(guess: Model, needs: Requirements, interval: Size) -> Tuner fails Rejection {
   claim if succeeds {

@@ -1,0 +1,79 @@
+fn oven() -> Settings {
+  Settings {
+    guess: Model.lags(2.0, [30.0]),
+    time_constant: 10.0,
+    commands: Range(0.0, 100.0),
+    readings: Range(-50.0, 500.0),
+    plausible_step: PlausibleStep { after: 30, moves: Range(0.2, 5.0) },
+    min_variation: 2.0,
+    redesign_interval: 10,
+  }
+}
+
+test "the first command comes from the guess" {
+  var regulator = Regulator(oven(), 40.0)
+  output = regulator.step(101.0, 100.0)
+
+  // Of an error of 1, 9.516% should go in one sample, where a command of 1 gives 0.06557.
+  expect output.command.is_near(40.0 + 0.09516 / 0.06557, 1e-3)
+  expect output.model == oven().guess and output.learning == :frozen and output.redesign == :not_due
+  expect regulator.command() == output.command and regulator.rejection() is none
+}
+
+test "a setting that makes no sense is named" {
+  bad = each(0.0, -1.0, F64.nan())
+  (settings, setting) = each(
+    (Settings { ..oven(), time_constant: bad }, Setting.time_constant),
+    (Settings { ..oven(), time_constant: 1e17 }, Setting.time_constant),
+    (Settings { ..oven(), commands: Range(0.0, bad) }, Setting.commands),
+    (Settings { ..oven(), commands: Range(0.0, F64.infinity()) }, Setting.commands),
+    (Settings { ..oven(), readings: Range(0.0, bad) }, Setting.readings),
+    (
+      Settings { ..oven(), plausible_step: PlausibleStep { after: 1, moves: Range(bad, 1.0) } },
+      Setting.plausible_step,
+    ),
+    (Settings { ..oven(), min_variation: bad }, Setting.min_variation),
+    (Settings { ..oven(), redesign_interval: 0 }, Setting.redesign_interval),
+    (Settings { ..oven(), memory: bad }, Setting.memory),
+    (Settings { ..oven(), max_condition: bad }, Setting.max_condition),
+    (Settings { ..oven(), max_sensitivity: bad }, Setting.max_sensitivity),
+  )
+
+  expect Regulator(settings, 0.0) fails SetupError.invalid(setting)
+}
+
+test "the actuator's present command has to be in its range" {
+  expect Regulator(oven(), each(-1.0, 101.0, F64.nan())) fails :invalid(:command)
+}
+
+test "a guess is judged like any other model" {
+  expect Regulator(
+    Settings { ..oven(), guess: Model.lags(-2.0, [30.0]) },
+    0.0,
+  ) fails :guess_rejected(:implausible(_))
+}
+
+test "a bad reading or setpoint is refused, and the command is held" {
+  var regulator = Regulator(oven(), 40.0)
+  if each(true, false) { _ = regulator.step(101.0, 100.0) }
+  held = regulator.command()
+
+  bad = each(F64.nan(), F64.infinity(), 500.1, -9999.0)
+  expect regulator.step(100.0, bad) fails :bad_reading(_)
+  expect regulator.step(bad, 100.0) fails :bad_setpoint(_)
+  expect regulator.command() == held
+  expect regulator.step(500.0, -50.0).command == 100.0
+}
+
+test "an overflow is reported, and the command is held" {
+  var regulator = Regulator(Settings { ..oven(), readings: Range(0.0, F64.max_value()) }, 40.0)
+  expect regulator.step(F64.max_value(), 0.0) fails :overflow
+  expect regulator.command() == 40.0
+}
+
+test "failures read as sentences" {
+  expect "{SetupError.invalid(:memory)}" == "memory has to be at least 1"
+  expect "{StepError.bad_reading(9999.0)}" == "the reading 9999 isn't in the range of readings"
+  expect "{SetupError.guess_rejected(:implausible(:step_response(-2.0)))}"
+    == "the guess was rejected: the model is implausible, since a unit step would move the reading by -2"
+}

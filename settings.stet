@@ -1,0 +1,81 @@
+import ./control/design { Rejection, Requirements }
+import ./control/model { Model }
+import ./control/plausibility { PlausibleStep }
+import ./numeric/polynomial { pole_of }
+import ./numeric/range { Range }
+
+// All times are in samples.
+pub data Settings {
+  // The first controller is designed for this. Every later model has the same delay and the same
+  // number of weights.
+  guess: Model,
+  // Errors should shrink by a factor of e in this time.
+  time_constant: F64,
+  // What the actuator can take.
+  commands: Range,
+  // All that a working sensor can report. Setpoints have to be in this range too.
+  readings: Range,
+  plausible_step: PlausibleStep,
+  // Learning freezes while the recent commands span less than this. It should be more than the
+  // jitter that sensor noise puts in them, or the model will be fitted to noise.
+  min_variation: F64,
+  // The fewest samples from one redesign to the next.
+  redesign_interval: Size,
+  // A sample's importance to the fit shrinks by a factor of e once this many more have been
+  // learned from. The default is about twelve time constants.
+  memory: F64? = none,
+  // A model is nearly singular if its design equation's condition number is over this.
+  max_condition: F64 = 1e8,
+  // A design is fragile if its loop would amplify some disturbance by more than this.
+  max_sensitivity: F64 = 10.0,
+}
+
+// What `Regulator.new` can refuse, and what it asks of each.
+pub table Setting   | rule: Str {
+  time_constant     | "above 0, and short enough that an error shrinks at all"
+  commands          | "a finite range with its low end below its high end"
+  readings          | "a finite range with its low end below its high end"
+  plausible_step    | "a range that leaves out 0, after at least 1 sample"
+  min_variation     | "finite and above 0"
+  redesign_interval | "at least 1"
+  memory            | "at least 1"
+  max_condition     | "finite and above 1"
+  max_sensitivity   | "finite and above 1"
+  command           | "in the range of commands"
+}
+
+pub type SetupError = invalid(Setting) | guess_rejected(Rejection)
+
+SetupError is Shown {
+  fn text(self) -> Text {
+    match self {
+      :invalid(setting) => "{setting.name} has to be {setting.rule}"
+      :guess_rejected(why) => "the guess was rejected: {why}"
+    }
+  }
+}
+
+// Each test is written so that a NaN fails it.
+internal fn Settings.first_invalid(self) -> Setting? {
+  if not (@time_constant > 0.0 and pole_of(@time_constant) < 1.0) { return :time_constant }
+  if not is_finite_above(@commands.high - @commands.low, 0.0) { return :commands }
+  if not is_finite_above(@readings.high - @readings.low, 0.0) { return :readings }
+  if not @plausible_step.is_valid() { return :plausible_step }
+  if not is_finite_above(@min_variation, 0.0) { return :min_variation }
+  if @redesign_interval < 1 { return :redesign_interval }
+  if @memory is some(memory) and not (memory >= 1.0) { return :memory }
+  if not is_finite_above(@max_condition, 1.0) { return :max_condition }
+  if not is_finite_above(@max_sensitivity, 1.0) { return :max_sensitivity }
+  none
+}
+
+fn is_finite_above(value: F64, floor: F64) -> Bool { value.is_finite() and value > floor }
+
+internal fn Settings.requirements(self) -> Requirements {
+  Requirements {
+    pole: pole_of(@time_constant),
+    plausible_step: @plausible_step,
+    max_condition: @max_condition,
+    max_sensitivity: @max_sensitivity,
+  }
+}
