@@ -22,7 +22,7 @@ pub data Settings {
   // The fewest samples from one redesign to the next.
   redesign_interval: Size,
   // A sample's importance to the fit shrinks by a factor of e once this many more have been
-  // learned from. The default is about twelve time constants.
+  // learned from. The default is about six time constants.
   memory: F64? = none,
   // A model is nearly singular if its design equation's condition number is over this.
   max_condition: F64 = 1e8,

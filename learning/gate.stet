@@ -38,7 +38,7 @@ pub fn Gate.judge(edit self, command: F64) -> Verdict {
 
   // Commands that start to move unasked are answering a change of load. A fit would take the
   // reading's move for their doing.
-  is_varied = has_variation(@recent, @min_variation)
+  is_varied = @has_variation()
   if is_varied and not @was_varied and @prompted_for == 0 { @disturb() }
   @was_varied = is_varied
 
@@ -55,10 +55,11 @@ pub spec fn Gate.is_quiet(self) -> Bool {
   }
 }
 
-// A steady ramp doesn't count. It's how the loop answers a slow drift, and as the reading stays
-// still, a fit would conclude that commands do nothing.
-fn has_variation(commands: [F64], enough: F64) -> Bool {
-  spans(commands, enough) and spans(without_trend(commands), enough)
+// A steady ramp that nobody asked for doesn't count. It's how the loop answers a slow drift, and as
+// the reading stays still, a fit would conclude that commands do nothing.
+fn Gate.has_variation(self) -> Bool {
+  spans(@recent, @min_variation)
+    and (@prompted_for > 0 or spans(without_trend(@recent), @min_variation))
 }
 
 fn spans(values: [F64], distance: F64) -> Bool {

@@ -19,7 +19,7 @@ fn resting_gate() -> Gate {
 }
 
 test "a move that was asked for opens the gate at the threshold, and not below it" {
-  (peak, expected) = each((6.0, ".o.."), (4.0, ".o.."), (5.99, "...."))
+  (peak, expected) = each((6.0, "ooo."), (4.0, "ooo."), (5.99, "...."))
   var gate = resting_gate()
   gate.prompt()
   expect verdicts(edit gate, [peak, 5.0, 5.0, 5.0]) == expected
@@ -43,7 +43,9 @@ test "a prompt doesn't cut a disturbance short" {
   expect verdicts(edit gate, [9.0, 1.0, 9.0, 1.0]) == "dddo"
 }
 
-test "a steady ramp is too little variation, however steep" {
+test "a steady ramp is too little variation, unless it was asked for" {
   var gate = Gate(1.0, 3)
   expect verdicts(edit gate, [0.0, 10.0, 20.0, 30.0, 40.0]) == "....."
+  gate.prompt()
+  expect verdicts(edit gate, [50.0, 60.0, 70.0, 80.0]) == "ooo."
 }

@@ -11,7 +11,8 @@ const window_in_time_constants = 3.0
 // More smoothing would remove more noise, but a change of load would outlast the gate's window.
 const smoothing_in_time_constants = 0.25
 
-const default_memory_in_windows = 4.0
+// About two moves of the setpoint, so that a change in the process is caught up with in a few.
+const default_memory_in_windows = 2.0
 
 // What a sample did for the model. Only the first of these changes it.
 pub type Learning =

@@ -1,0 +1,150 @@
+// The whole regulator, in charge of simulated processes.
+import random
+import regulator { Model, Range, Settings }
+import ../helpers { Kind }
+import ./plant { Plant, settings_for, with_gain }
+
+// A plant that began with a wrong guess, and has had time to learn.
+fn tuned(truth: Model) -> Plant {
+  var rig = Plant(truth, settings_for(with_gain(truth, 1.5)))
+  rig.cycle(3)
+  rig
+}
+
+test "the chosen response comes back after the process's gain changes" {
+  truth = each(Kind.all).model()
+  var rig = tuned(truth)
+  expect rig.departure() < 0.01
+
+  rig.process.truth = with_gain(truth, each(0.3, 3.0))
+  rig.cycle(6)
+  expect rig.departure() < 0.02
+}
+
+test "without redesigns, that response is lost" {
+  truth = Kind.slow.model()
+  var rig = Plant(with_gain(truth, each(0.3, 3.0)), Settings {
+    ..settings_for(truth),
+    redesign_interval: 100_000,
+  })
+
+  rig.cycle(6)
+  expect rig.departure() > 0.3
+}
+
+test "the chosen response comes back after the process's lag changes" {
+  var rig = tuned(Model.lags(1.0, [20.0]))
+  rig.process.truth = Model.lags(1.0, [each(3.0, 80.0)])
+  rig.cycle(6)
+  expect rig.departure() < 0.02
+}
+
+test "a loop that turns unstable at a steady setpoint recovers by itself" {
+  truth = Kind.integrating.model()
+  var rig = tuned(truth)
+  rig.process.truth = with_gain(truth, 8.0)
+  rig.process.load = 0.01
+  rig.run(0.0, 600)
+  expect rig.outputs.any(output => output.command.abs() > 1.0)
+  expect rig.process.readings.last_items(50).all(reading => reading.abs() < 1e-3)
+}
+
+test "a noisy sensor doesn't spoil the fit" (seed: Int) {
+  truth = Kind.all[seed.floor_mod(Kind.all.size)].model()
+  var rig = Plant(truth, Settings { ..settings_for(with_gain(truth, 2.0)), min_variation: 0.3 })
+  rig.rng = random.new(seed)
+  rig.noise = 0.003
+  rig.cycle(4)
+  expect rig.departure() < 0.06
+}
+
+test "losing one reading in ten doesn't spoil the fit" {
+  truth = each(Kind.all).model()
+  var rig = Plant(truth, settings_for(with_gain(truth, 2.0)))
+  rig.loss = 0.1
+  rig.cycle(4)
+  rig.loss = 0.0
+  expect rig.departure() < 0.05
+}
+
+test "the model stays frozen through a long, noisy rest" {
+  var rig = tuned(Kind.slow.model())
+  model = copy rig.regulator.model()
+  rig.noise = 0.002
+  rig.run(0.0, 20_000)
+  expect rig.outputs.all(
+    output => output.learning == :frozen and output.model == model and output.redesign == :not_due
+  )
+}
+
+test "changes of load don't spoil the fit" {
+  var rig = tuned(each(Kind.all).model())
+  for load in [1.0, -2.0, 3.0, 0.5, 5.0] {
+    rig.process.load = load
+    rig.run(0.0)
+  }
+
+  expect rig.departure() < 0.03
+}
+
+test "a drifting load doesn't spoil the fit" {
+  var rig = tuned(each(Kind.all).model())
+  for _ in 0..1000 {
+    rig.process.load += 0.01
+    rig.run(0.0, 1)
+  }
+
+  rig.run(0.0)
+  expect rig.departure() < 0.03
+}
+
+test "an outage of the sensor in the middle of a move doesn't spoil the fit" {
+  var rig = tuned(each(Kind.all).model())
+  rig.run(1.0, 3)
+  rig.loss = 1.0
+  rig.run(1.0, each(3, 15, 60))
+  rig.loss = 0.0
+  rig.run(0.0)
+  expect rig.departure() < 0.03
+}
+
+test "an actuator that all but fails gets rejections, and the last controller carries on" {
+  truth = Kind.slow.model()
+  var rig = tuned(truth)
+  rig.process.truth = with_gain(truth, 0.06)
+  rig.cycle(4)
+  kept = copy rig.regulator.controller()
+
+  rig.run(1.0)
+  expect rig.outputs.any(output => output.redesign is :rejected(:implausible(_)))
+  expect rig.regulator.controller() == kept and rig.regulator.rejection() is not none
+
+  rig.process.truth = truth
+  rig.cycle(12)
+  expect rig.regulator.rejection() is none and rig.departure() < 0.02
+}
+
+test "a process with a pole that commands can't reach is rejected as nearly singular" {
+  guess = Model { reading_weights: [1.45, -0.475], command_weights: [0.02, 0.005] }
+  var rig = Plant(guess, Settings { ..settings_for(guess), max_condition: 300.0 })
+  rig.process.truth = Model { ..guess, command_weights: [0.05, -0.025] }
+  rig.cycle(6)
+  expect rig.regulator.rejection() is some(:nearly_singular(_))
+  expect rig.regulator.controller().condition <= 300.0
+  expect rig.process.reading().abs() < 1e-3
+}
+
+test "the command's units make no difference" {
+  // A power of two changes no rounding.
+  unit = 2.0.powi(each(-40, 40))
+  truth = Kind.two_lags.model()
+  settings = Settings {
+    ..settings_for(with_gain(truth, 1.5 / unit)),
+    commands: Range(-20.0 * unit, 20.0 * unit),
+    min_variation: 0.1 * unit,
+  }
+
+  var rig = Plant(with_gain(truth, 1.0 / unit), settings)
+  rig.cycle(3)
+  expect rig.process.readings == tuned(truth).process.readings
+}
