@@ -48,6 +48,12 @@ StepError is Shown {
   }
 }
 
+pub data BadCommand { command: F64 }
+
+BadCommand is Shown {
+  fn text(self) -> Text { "the command {@command} isn't in the range of commands" }
+}
+
 pub type Regulator { readings: Range, feedback: Feedback, learner: Learner, tuner: Tuner }
 
 // `command` is what the actuator has now. The regulator carries on from there without a jump.
@@ -100,6 +106,17 @@ fn Regulator.objection(self, sample: Sample) -> StepError? {
   if not @readings.has(sample.reading) { return :bad_reading(sample.reading) }
   if not @readings.has(sample.setpoint) { return :bad_setpoint(sample.setpoint) }
   none
+}
+
+// Says that the actuator was given this command, and not the one from the last step, as under
+// manual control or a rate limit. Keep calling `step` too. The regulator then goes on learning,
+// and takes over smoothly when the overrides stop.
+pub fn Regulator.override(edit self, command: F64) fails BadCommand {
+  if not @feedback.limits.has(command) { fail BadCommand { command } }
+
+  // Half the threshold each way is enough to start learning. Less is mere rounding by the actuator.
+  if (command - @feedback.command).abs() >= @learner.gate.min_variation / 2.0 { @learner.prompt() }
+  @feedback.override(command)
 }
 
 // The command that the actuator is taken to have now.

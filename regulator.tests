@@ -71,7 +71,15 @@ test "an overflow is reported, and the command is held" {
   expect regulator.command() == 40.0
 }
 
+test "an override has to be in the actuator's range" {
+  var regulator = Regulator(oven(), 40.0)
+  regulator.override(100.0)
+  expect regulator.override(each(-1.0, 100.1, F64.nan())) fails BadCommand { .. }
+  expect regulator.command() == 100.0
+}
+
 test "failures read as sentences" {
+  expect "{BadCommand { command: -1.0 }}" == "the command -1 isn't in the range of commands"
   expect "{SetupError.invalid(:memory)}" == "memory has to be at least 1"
   expect "{StepError.bad_reading(9999.0)}" == "the reading 9999 isn't in the range of readings"
   expect "{SetupError.guess_rejected(:implausible(:step_response(-2.0)))}"

@@ -1,0 +1,45 @@
+import ../helpers { Kind }
+import ./plant { Plant, settings_for, settling, with_gain }
+
+// Runs with something between the regulator and the process, which may change each command.
+fn run_through(edit rig: Plant, setpoint: F64, actuator: fn(F64) -> F64) {
+  for _ in 0..settling {
+    applied = actuator(rig.regulator.step(setpoint, rig.process.reading()).command)
+    rig.regulator.override(applied)
+    rig.process.apply(applied)
+  }
+}
+
+test "it learns under manual control, and takes over without a jump" {
+  truth = each(Kind.quick, :reversed, :two_lags, :inverse_response).model()
+  var rig = Plant(truth, settings_for(with_gain(truth, 4.0)))
+  for manual in [0.0, 2.0, -1.0, 0.0] { run_through(edit rig, 0.0, _ => manual) }
+
+  rig.run(0.0)
+  expect rig.outputs.all(output => output.command.abs() < 1e-3)
+  expect rig.departure() < 0.01
+}
+
+test "a rate limit that's reported doesn't spoil the fit" {
+  truth = each(Kind.slow, :integrating, :two_lags).model()
+  var rig = Plant(truth, settings_for(with_gain(truth, 2.0))), position = 0.0
+  for setpoint in [0.0, 1.0, 0.0, 0.0] {
+    run_through(edit rig, setpoint, command => {
+      position = command.clamp(position - 0.2, position + 0.2)
+      position
+    })
+  }
+
+  expect rig.departure() < 0.01
+}
+
+test "an actuator that rounds its commands doesn't hide a change of load" {
+  truth = Kind.slow.model()
+  var rig = Plant(truth, settings_for(truth))
+  for load in [0.0, 2.0, -3.0] {
+    rig.process.load = load
+    run_through(edit rig, 0.0, command => command.round_to(2))
+  }
+
+  expect rig.regulator.model().drive().is_near(truth.drive(), 0.005)
+}
