@@ -58,6 +58,10 @@ pub type Regulator { readings: Range, feedback: Feedback, learner: Learner, tune
 
 // `command` is what the actuator has now. The regulator carries on from there without a jump.
 pub fn Regulator.new(settings: Settings, command: F64) -> Regulator fails SetupError {
+  claim if succeeds {
+    result.follows(settings) and result.samples_since_design() == 0
+  }
+
   if settings.first_invalid() is some(setting) { fail :invalid(setting) }
   if not settings.commands.has(command) { fail :invalid(:command) }
 
@@ -79,6 +83,28 @@ pub fn Regulator.new(settings: Settings, command: F64) -> Regulator fails SetupE
 // Call this once for every sample. If it fails, the sample counts as missed: the command is taken
 // to stay as it was, and the next call can go ahead as usual. So if there's no reading, pass NaN.
 pub fn Regulator.step(edit self, setpoint: F64, reading: F64) -> Output fails StepError {
+  spec is_usable = (old @readings).low <= reading <= (old @readings).high
+  spec commands = old @learner.gate.recent + [old @feedback.command]
+
+  claim if succeeds {
+    identical(result.command, @command()) and identical(result.model, @model())
+  }
+
+  // Only an accepted redesign changes the controller, and then it's for the model that's returned.
+  claim if succeeds and result.redesign is :accepted {
+    identical(@controller().model, result.model)
+  } else {
+    identical(@controller(), (old self).controller())
+  }
+
+  // Learning freezes while the commands that were really applied hardly vary.
+  claim identical(@learner.gate.recent, commands[max(0, commands.size - @learner.gate.window)..])
+  claim if succeeds and @learner.gate.is_quiet() { result.learning == :frozen }
+  claim (succeeds and result.learning == :learned) or identical(@model(), (old self).model())
+
+  claim if not is_usable { fails }
+  claim if fails { identical(@command(), (old self).command()) }
+
   applied = @feedback.command
   @respond(Sample { setpoint, reading }) catch error {
     @learner.miss(applied)
@@ -130,3 +156,16 @@ pub fn Regulator.controller(self) -> read Controller { @tuner.controller }
 
 // Why the latest redesign was rejected, or none if it was accepted.
 pub fn Regulator.rejection(self) -> Rejection? { @tuner.rejection }
+
+// Whether the regulator's rules are the ones in these settings.
+internal spec fn Regulator.follows(self, settings: Settings) -> Bool {
+  identical(@readings, settings.readings)
+    and identical(@feedback.limits, settings.commands)
+    and identical(@learner.gate.min_variation, settings.min_variation)
+    and identical(@tuner.needs.plausible_step, settings.plausible_step)
+    and identical(@tuner.needs.max_condition, settings.max_condition)
+    and identical(@tuner.needs.max_sensitivity, settings.max_sensitivity)
+    and @tuner.interval == settings.redesign_interval
+}
+
+internal spec fn Regulator.samples_since_design(self) -> Int { @tuner.elapsed }

@@ -1,0 +1,56 @@
+// Rules about a regulator's whole life, in terms of the settings that it was given. Each function
+// makes any calls at all, and its claim says what holds. They're only here for their proofs.
+import ./regulator { Regulator, Settings }
+
+pub type Call = step(F64, F64) | override(F64)
+
+pub fn after_any_calls(settings: Settings, command: F64, calls: [Call]) -> Regulator {
+  claim if succeeds { result.follows(settings) }
+  claim if succeeds {
+    settings.commands.low <= result.command() <= settings.commands.high
+  }
+
+  claim if succeeds { settings.plausible_step.allows(result.controller().model) }
+  claim if succeeds { result.controller().condition <= settings.max_condition }
+  claim if succeeds { result.controller().sensitivity <= settings.max_sensitivity }
+
+  var running = Regulator(settings, command)
+  for call in calls {
+    invariant running.follows(settings)
+
+    match call {
+      :step(setpoint, reading) => _ = running.step(setpoint, reading) catch _ { continue }
+      :override(applied) => running.override(applied) catch _ { continue }
+    }
+  }
+
+  running
+}
+
+// Returns the number of each sample that reported a redesign, whether accepted or rejected. The
+// first design counts as sample 0.
+pub fn design_times(settings: Settings, command: F64, calls: [Call]) -> List<Int> {
+  claim if succeeds { are_spaced(result, settings.redesign_interval) }
+
+  var running = Regulator(settings, command), sample = 0
+  var times: List<Int> = [0]
+  for call in calls {
+    invariant running.follows(settings) and are_spaced(times, settings.redesign_interval)
+    invariant times.last() is some(latest) and latest + running.samples_since_design() == sample
+
+    match call {
+      :step(setpoint, reading) => {
+        sample += 1
+        output = running.step(setpoint, reading) catch _ { continue }
+        if output.redesign is not :not_due { times.push(sample) }
+      }
+      :override(applied) => running.override(applied) catch _ { continue }
+    }
+  }
+
+  times
+}
+
+spec fn are_spaced(times: [Int], interval: Int) -> Bool {
+  every index in 1..times.size { times[index] - times[index - 1] >= interval }
+}
