@@ -11,20 +11,21 @@ pub type Gate {
   was_varied: Bool = false,
   // For this many more samples, commands that begin to vary do so because the user asked.
   prompted_for: Size = 0,
-  disturbed_for: Size = 0,
+  // The samples that have been judged since the last disturbance, up to `window`.
+  pub readonly calm_for: Size,
 }
 
 pub fn Gate.new(min_variation: F64, window: Size) -> Gate {
   claim identical(result.min_variation, min_variation) and result.window == window
 
-  Gate { min_variation, window }
+  Gate { min_variation, window, calm_for: window }
 }
 
 // Notes that the user has asked for a move.
 pub fn Gate.prompt(edit self) { @prompted_for = @window }
 
 // Notes that the next samples will show something other than what the commands did.
-pub fn Gate.disturb(edit self) { @disturbed_for = @window }
+pub fn Gate.disturb(edit self) { @calm_for = 0 }
 
 // Takes the command that the process was given since the last sample, and judges this sample.
 pub fn Gate.judge(edit self, command: F64) -> Verdict {
@@ -42,8 +43,8 @@ pub fn Gate.judge(edit self, command: F64) -> Verdict {
   if is_varied and not @was_varied and @prompted_for == 0 { @disturb() }
   @was_varied = is_varied
 
-  is_disturbed = @disturbed_for > 0
-  if is_disturbed { @disturbed_for -= 1 }
+  is_disturbed = @calm_for < @window
+  if is_disturbed { @calm_for += 1 }
   if @prompted_for > 0 { @prompted_for -= 1 }
   if not is_varied { :too_little_variation } else if is_disturbed { :disturbed } else { :open }
 }

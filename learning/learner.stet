@@ -1,15 +1,12 @@
 // Keeps a model of the process up to date.
 import ../control/model { Model }
 import ../numeric/polynomial { pole_of }
-import ./changes { Changes }
+import ./evidence { Evidence }
 import ./gate { Gate }
 import ./least_squares { Fit }
 
 // A response is 95% done after this many time constants.
 const window_in_time_constants = 3.0
-
-// More smoothing would remove more noise, but a change of load would outlast the gate's window.
-const smoothing_in_time_constants = 0.25
 
 // About two moves of the setpoint, so that a change in the process is caught up with in a few.
 const default_memory_in_windows = 2.0
@@ -28,30 +25,23 @@ pub type Learner {
   pub readonly model: Model,
   pub readonly fit: Fit,
   pub readonly gate: Gate,
-  readings: Changes,
-  commands: Changes,
+  evidence: Evidence,
 }
 
 // `time_constant` is the chosen response's. It and `memory` are in samples.
 pub fn Learner.new(guess: Model, time_constant: F64, min_variation: F64, memory: F64?) -> Learner {
   claim identical(result.gate.min_variation, min_variation)
 
-  command_count = guess.delay + guess.command_weights.size
   settling = (window_in_time_constants * time_constant).ceil().to_int()
     else panic("the time constant was checked with the other settings")
-  window = settling + guess.order() + command_count
+  window = settling + guess.order() + guess.delay + guess.command_weights.size
   forgetting = pole_of(memory else (default_memory_in_windows * F64(window)))
   weights = guess.reading_weights + guess.command_weights
-  smoothing = smoothing_in_time_constants * time_constant
-
-  // Taking changes sharpens noise once, and the model's equation does so once for each order.
-  lag_count = guess.order() + 1
   Learner {
     model: guess,
-    fit: Fit(weights, first_variances(guess, min_variation / (1.0 + time_constant)), forgetting),
+    fit: Fit(weights, first_variances(guess, min_variation / F64(window)), forgetting),
     gate: Gate(min_variation, window),
-    readings: Changes(guess.order() + 1, smoothing, lag_count),
-    commands: Changes(command_count, smoothing, lag_count),
+    evidence: Evidence(guess, time_constant),
   }
 }
 
@@ -71,9 +61,10 @@ pub fn Learner.observe(edit self, command: F64, reading: F64) -> Learning {
   claim if @gate.is_quiet() { result == :frozen }
   claim result == :learned or (identical(@model, old @model) and identical(@fit, old @fit))
 
-  _ = @commands.push(command)
-  if not @readings.push(reading) { @gate.disturb() }
-  match @gate.judge(command) {
+  if not @evidence.is_continuous { @gate.disturb() }
+  verdict = @gate.judge(command)
+  @evidence.add(command, reading, @trust())
+  match verdict {
     :too_little_variation => :frozen
     :disturbed => :waiting
     :open => @refit()
@@ -82,15 +73,19 @@ pub fn Learner.observe(edit self, command: F64, reading: F64) -> Learning {
 
 // Moves on by one sample that had no reading.
 pub fn Learner.miss(edit self, command: F64) {
-  _ = @commands.push(command)
-  @readings.miss()
+  @evidence.miss(command)
   _ = @gate.judge(command)
 }
 
+// This is 0 while the model's equation still reaches back to a disturbance, and rises to 1 as that
+// is waited out. If it jumped, one sample's noise would linger in the smoothing like a load.
+fn Learner.trust(self) -> F64 {
+  reach = @model.order() + 1
+  (F64(max(0, @gate.calm_for - reach)) / F64(@gate.window - reach)).powi(2)
+}
+
 fn Learner.refit(edit self) -> Learning {
-  readings = @readings.newest_first()
-  causes = readings[1..] + @commands.newest_first()[@model.delay..]
-  @fit = @fit.refined(causes, readings[0]) else return :overflowed
+  @fit = @fit.refined(@evidence.causes(), @evidence.effect()) else return :overflowed
 
   order = @model.order()
   @model.reading_weights = copy @fit.weights[..order]

@@ -39,6 +39,26 @@ test "the chosen response comes back after the process's lag changes" {
   expect rig.departure() < 0.02
 }
 
+test "the first move after a sudden change doesn't burst" {
+  truth = each(Kind.all).model()
+  var rig = tuned(truth)
+  rig.process.truth = with_gain(truth, each(0.6, 1.6))
+  expect rig.departure() < 0.5
+}
+
+test "a small lag or delay that the model leaves out does little harm" {
+  truth = each(
+    Model.lags(1.0, [20.0], delay: 4),
+    Model.lags(1.0, [20.0], delay: 6),
+    Model.lags(1.0, [20.0, 1.0], delay: 5),
+  )
+  var rig = Plant(truth, settings_for(Model.lags(2.0, [20.0], delay: 5)))
+  rig.cycle(10)
+  rig.run(1.0, 45)
+  expect rig.process.readings.all(reading => -0.1 < reading < 1.1)
+  expect rig.process.reading().is_near(1.0, 0.05)
+}
+
 test "a loop that turns unstable at a steady setpoint recovers by itself" {
   truth = Kind.integrating.model()
   var rig = tuned(truth)

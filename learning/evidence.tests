@@ -1,0 +1,34 @@
+const shape = Model { reading_weights: [1.0], command_weights: [1.0] }
+
+test "a short gap is bridged by a straight line" {
+  var whole = Evidence(shape, 8.0), gappy = Evidence(shape, 8.0)
+  for sample in 0..6 {
+    (command, reading) = (F64(sample * sample), 2.0 * F64(sample))
+    whole.add(command, reading, 1.0)
+    if sample is 2..=3 { gappy.miss(command) } else { gappy.add(command, reading, 1.0) }
+  }
+
+  expect gappy == whole
+}
+
+test "a long gap breaks the record" {
+  var evidence = Evidence(shape, 8.0)
+  expect not evidence.is_continuous
+  evidence.add(0.0, 0.0, 1.0)
+  for missed in 1..100 {
+    evidence.miss(0.0)
+    expect evidence.is_continuous == (missed <= 2) and evidence.unanswered.size <= 2
+  }
+
+  evidence.add(0.0, 50.0, 1.0)
+  expect evidence.effect() == 0.0
+}
+
+test "a sample that isn't trusted drops what came before it" {
+  var evidence = Evidence(shape, 8.0)
+  for value in [0.0, 5.0] { evidence.add(value, value, 1.0) }
+  expect evidence.effect() > 0.0
+
+  evidence.add(9.0, 9.0, 0.0)
+  expect evidence.effect() == 0.0 and evidence.causes() == [0.0, 0.0]
+}

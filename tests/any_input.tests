@@ -1,0 +1,58 @@
+// The rules, as a caller can see them, under inputs that no real process would give.
+import regulator { Range, Regulator, Settings }
+import ../helpers { Kind }
+import ./plant { settings_for }
+
+type Call = ordinary(i8, i8) | wild(F64, F64) | override(F64)
+type Interval = Int where 1 <= it <= 6
+
+test "the rules hold through any calls" (kind: Kind, interval: Interval, calls: List<Call>) {
+  settings = Settings {
+    ..settings_for(kind.model()),
+    readings: Range(-8e307, 8e307),
+    redesign_interval: interval,
+  }
+
+  var running = Regulator(settings, 0.0), elapsed = 0
+
+  // The calls are repeated, so that a short list outlasts the wait at the start.
+  for call in List.filled(12, calls).join([]) {
+    (setpoint, reading) = match call {
+      :ordinary(a, b) => (F64(a) / 10.0, F64(b) / 10.0)
+      :wild(a, b) => (a, b)
+      :override(command) => {
+        running.override(command) catch _ { expect not settings.commands.has(command) }
+        continue
+      }
+    }
+
+    before = copy running
+    elapsed += 1
+    output = running.step(setpoint, reading) catch _ {
+      expect running.command() == before.command() and running.model() == before.model()
+      continue
+    }
+
+    expect settings.commands.has(output.command) and output.model.is_finite()
+    if output.learning != :learned { expect output.model == before.model() }
+    if output.redesign != :accepted { expect running.controller() == before.controller() }
+    if output.redesign != :not_due {
+      expect elapsed >= interval
+      elapsed = 0
+    }
+  }
+}
+
+test "settings that are accepted can be run" (
+  kind: Kind,
+  time_constant: F64,
+  min_variation: F64,
+  memory: F64?,
+) {
+  settings = Settings { ..settings_for(kind.model()), time_constant, min_variation, memory }
+  var running = Regulator(settings, 0.0) catch _ { return }
+  for sample in 0..60 {
+    output = running.step(F64(sample % 7), F64(sample % 5))
+    expect settings.commands.has(output.command) and output.model.is_finite()
+  }
+}
