@@ -138,6 +138,12 @@ fn Regulator.objection(self, sample: Sample) -> StepError? {
 // manual control or a rate limit. Keep calling `step` too. The regulator then goes on learning,
 // and takes over smoothly when the overrides stop.
 pub fn Regulator.override(edit self, command: F64) fails BadCommand {
+  claim fails == not (@feedback.limits.low <= command <= @feedback.limits.high)
+  claim identical(@command(), if succeeds { command } else { (old self).command() })
+  claim identical(@controller(), (old self).controller())
+    and identical(@model(), (old self).model())
+  claim identical(@learner.gate.recent, old @learner.gate.recent)
+
   if not @feedback.limits.has(command) { fail BadCommand { command } }
 
   // Half the threshold each way is enough to start learning. Less is mere rounding by the actuator.

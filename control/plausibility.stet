@@ -46,5 +46,9 @@ pub spec fn PlausibleStep.allows(self, model: Model) -> Bool {
   (every weight in model.reading_weights { weight.is_finite() })
     and (every weight in model.command_weights { weight.is_finite() })
     and @moves.low <= moved <= @moves.high
-    and if moved > 0.0 { model.drive() > 0.0 } else { model.drive() < 0.0 }
+    and if moved > 0.0 {
+      model.command_weights.sum() > 0.0
+    } else {
+      model.command_weights.sum() < 0.0
+    }
 }

@@ -56,3 +56,11 @@ test "a sample that overflows leaves the model alone" {
   expect learner.observe(1e300, 0.0) == :overflowed
   expect has_found(learner, process.truth)
 }
+
+test "the window is three time constants, the delay and a sample for each weight" {
+  var learner = Learner(Model.lags(1.0, [20.0], delay: 5), 8.0, 1.0, none)
+  for _ in 0..100 { _ = learner.observe(0.0, 0.0) }
+  learner.prompt()
+  for _ in 1..24 + 5 + 2 { expect learner.observe(1.0, 0.0) == :learned }
+  expect learner.observe(1.0, 0.0) == :frozen
+}
