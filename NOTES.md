@@ -18,3 +18,19 @@
 5. An accepted controller gives its model the response that I chose, so I get that response back
    after the process changes.
 6. A reading that my sensor couldn't have given never changes the model, the controller or the command.
+
+## Other rules
+- Variation is judged over a window of three time constants, plus the delay, plus the number of weights.
+- A move is "asked for" for one window after the setpoint changes at all, or after an override that
+  changes the command by at least half of `min_variation`.
+- A steady ramp in the commands counts as too little variation, unless it was asked for.
+- Commands that start to vary unasked are taken to answer a change of load, and learning waits for one
+  window. It also waits that long after the first reading, so little is learned from a move at the start.
+- A gap in the readings of up to a quarter of a time constant is bridged by a straight line. After a
+  longer one, learning waits for one window.
+- There's no redesign unless the model has learned since the last one. Missed samples count toward
+  the spacing.
+- An accepted controller takes over at the next sample. At rest, that doesn't move the command.
+- A rejected model is still returned, and goes on learning.
+- If working out a command overflows, the step fails and counts as missed. A sample that overflows the
+  fit is left out of it, and reported as `overflowed`.
