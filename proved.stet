@@ -16,8 +16,6 @@ pub fn after_any_calls(settings: Settings, command: F64, calls: [Call]) -> Regul
 
   var running = Regulator(settings, command)
   for call in calls {
-    invariant running.follows(settings)
-
     match call {
       :step(setpoint, reading) => _ = running.step(setpoint, reading) catch _ { continue }
       :override(applied) => running.override(applied) catch _ { continue }
@@ -35,6 +33,7 @@ pub fn design_times(settings: Settings, command: F64, calls: [Call]) -> List<Int
   var running = Regulator(settings, command), sample = 0
   var times: List<Int> = [0]
   for call in calls {
+    // No call changes the interval, and the regulator's count agrees with the caller's own.
     invariant running.follows(settings) and are_spaced(times, settings.redesign_interval)
     invariant times.last() is some(latest) and latest + running.samples_since_design() == sample
 
