@@ -1,4 +1,7 @@
+import math { pi }
+import random
 import ./control/model { Model }
+import ./numeric/polynomial { multiply }
 
 pub fn are_near(a: [F64], b: [F64], tolerance: F64) -> Bool {
   if a.size != b.size { return false }
@@ -54,6 +57,22 @@ pub fn Kind.model(self) -> Model {
     :two_lags => Model { reading_weights: [1.75, -0.765], command_weights: [0.008, 0.007] }
     :ringing => Model { reading_weights: [1.8, -0.9], command_weights: [0.05, 0.05], delay: 1 }
     :inverse_response => Model { reading_weights: [1.5, -0.56], command_weights: [-0.06, 0.12] }
+  }
+}
+
+// A model with up to three poles or pairs of poles, which may ring or run away, and any zeros.
+pub fn random_model(edit rng: random.Rng) -> Model {
+  var denominator: List<F64> = [1.0]
+  for _ in 0..=rng.below(3) {
+    radius = 1.02 - rng.float().powi(3)
+    pair: List<F64> = [1.0, -2.0 * radius * (pi * rng.float()).cos(), radius * radius]
+    denominator = multiply(denominator, if rng.chance(0.5) { pair } else { [1.0, -radius] })
+  }
+
+  Model {
+    reading_weights: denominator[1..].map(each => -each),
+    command_weights: List.filled_by(1 + rng.below(3), _ => rng.normal()),
+    delay: rng.below(30),
   }
 }
 

@@ -1,4 +1,5 @@
-import ../helpers { are_near }
+import random
+import ../helpers { Kind, are_near, random_model }
 import ../numeric/range { Range }
 import ./model { Weights }
 
@@ -20,6 +21,7 @@ test "a first-order model gets the textbook PI controller" {
   expect controller.r == [1.0]
   expect are_near(controller.s, [3.0, -2.6], 1e-12)
   expect are_near(controller.t, [2.0, -1.6], 1e-12)
+  expect controller.condition.is_near(2.0, 1e-12)
   expect controller.sensitivity.is_near(1.9 * 2.0 / (1.8 * 1.8), 1e-9)
 }
 
@@ -58,6 +60,92 @@ test "a loop that would be close to unstable is rejected" {
 test "a design that rounding would spoil is rejected" {
   runaway = Model { reading_weights: [1.1], command_weights: [0.1], delay: 500 }
   expect design(runaway, Requirements { ..usual, max_sensitivity: F64.infinity() }) fails :imprecise
+}
+
+// Refuses only what's singular or imprecise, for a process that goes this model's way.
+fn lenient(model: Model, pole: F64) -> Requirements {
+  moves = if model.drive() > 0.0 { Range(1e-30, 1e30) } else { Range(-1e30, -1e-30) }
+  Requirements {
+    pole,
+    plausible_step: PlausibleStep { after: 20, moves },
+    max_condition: 1e8,
+    max_sensitivity: F64.infinity(),
+  }
+}
+
+// The polynomial whose poles are the loop's.
+fn loop_of(controller: Controller) -> List<F64> {
+  polynomial.add(
+    multiply(multiply(controller.model.denominator(), [1.0, -1.0]), controller.r),
+    multiply(controller.model.numerator(), controller.s),
+  )
+}
+
+test "rounding may move the loop by up to 1% of its steady value" {
+  // The longer a runaway process's delay, the larger the numbers that have to cancel. Its pole is
+  // pulled in to 0.8, so the loop should be (1 - 0.8q)^2, whose steady value is 0.04.
+  var worst = 0.0, rejections = 0
+  for delay in 200..400 {
+    runaway = Model { reading_weights: [1.1], command_weights: [0.1], delay }
+    controller = design(runaway, lenient(runaway, 0.8)) catch :imprecise {
+      rejections += 1
+      continue
+    }
+
+    error = polynomial.subtract(loop_of(controller), [1.0, -1.6, 0.64])
+    worst = max(worst, polynomial.norm(error) / 0.04)
+  }
+
+  expect rejections > 0 and 0.007 < worst < 0.01
+}
+
+test "under an accepted controller, the model's loop is stable" {
+  var rng = random.new(1), accepted = 0
+  for _ in 0..1000 {
+    model = random_model(edit rng)
+    time_constant = 100.0.pow(rng.float())
+    controller = design(model, lenient(model, (-1.0 / time_constant).exp())) catch _ { continue }
+    expect polynomial.is_stable(loop_of(controller))
+    accepted += 1
+  }
+
+  expect accepted > 900
+}
+
+// How much a polynomial amplifies a sine wave, term by term.
+fn amplification(terms: [F64], frequency: F64) -> F64 {
+  var real = 0.0, imaginary = 0.0
+  for power, term in terms {
+    real += term * (frequency * F64(power)).cos()
+    imaginary += term * (frequency * F64(power)).sin()
+  }
+
+  real.hypot(imaginary)
+}
+
+test "the sensitivity is within 0.5% of what a much finer search finds" {
+  model = Model { ..each(Kind.all).model(), delay: each(0, 4, 25) }
+  controller = design(model, lenient(model, each(0.6, 0.95)))
+  open = multiply(multiply(model.denominator(), [1.0, -1.0]), controller.r)
+  closed = loop_of(controller)
+
+  var peak = 0.0
+  for index in 1..=2000 {
+    frequency = pi * F64(index) / 2000.0
+    peak = max(peak, amplification(open, frequency) / amplification(closed, frequency))
+  }
+
+  expect controller.sensitivity.is_near(peak, 0.005 * peak)
+}
+
+test "the user decides how fragile is too fragile" {
+  model = Kind.integrating.model()
+  sensitivity = design(model, usual).sensitivity
+  expect design(model, Requirements { ..usual, max_sensitivity: sensitivity }) succeeds
+  expect design(model, Requirements {
+    ..usual,
+    max_sensitivity: 0.99 * sensitivity,
+  }) fails :fragile(_)
 }
 
 test "any model gets a finite controller or a rejection" (

@@ -1,4 +1,5 @@
-import ../helpers { Kind, Process, are_near, chosen_response }
+import random
+import ../helpers { Kind, Process, are_near, chosen_response, random_model }
 import ../numeric/polynomial { pole_of }
 import ./design { Requirements }
 import ./model { Model }
@@ -44,6 +45,19 @@ test "any lags with any delay get the chosen response" (lags: Picks, delay: u8) 
   var rig = Rig(truth)
   rig.run(1.0, 400)
   expect are_near(rig.process.readings, chosen_response(truth, time_constant, 400), 1e-6)
+}
+
+test "any model that's accepted gets the chosen response" {
+  var rng = random.new(1), accepted = 0
+  for _ in 0..300 {
+    truth = random_model(edit rng)
+    var rig = Rig(truth) catch _ { continue }
+    rig.run(1.0, 200)
+    expect are_near(rig.process.readings, chosen_response(truth, time_constant, 200), 1e-6)
+    accepted += 1
+  }
+
+  expect accepted > 250
 }
 
 test "the error from a load dies away at the chosen rate" {

@@ -20,6 +20,13 @@ test "an equation that was worked by hand" {
   expect are_near(solution.x, [1.0, 0.5], 1e-15) and are_near(solution.y, [0.25], 1e-15)
 }
 
+test "a condition number that was worked by hand" {
+  // The matrix is [[1, 0.5], [-1, 0.5]], and its inverse is [[0.5, -0.5], [1, 1]]. The squares of
+  // each one's entries add up to 2.5.
+  solution = solve([1.0, -1.0], [3.0, 3.0], each(1, 40), [1.0]) else panic("it has a solution")
+  expect solution.condition.is_near(2.5, 1e-12)
+}
+
 fn condition_for(b: [F64]) -> F64 {
   solve(polynomial.with_poles([1.0, 0.5]), b, 1, [1.0])?.condition else F64.infinity()
 }
