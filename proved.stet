@@ -1,5 +1,6 @@
 // Rules about a regulator's whole life, in terms of the settings that it was given. Each function
 // makes any calls at all, and its claim says what holds. They're only here for their proofs.
+import ./control/feedback { Sample }
 import ./regulator { Regulator, Settings }
 
 pub type Call = step(F64, F64) | override(F64)
@@ -52,4 +53,19 @@ pub fn design_times(settings: Settings, command: F64, calls: [Call]) -> List<Int
 
 spec fn are_spaced(times: [Int], interval: Int) -> Bool {
   every index in 1..times.size { times[index] - times[index - 1] >= interval }
+}
+
+// Two steps that are refused leave the regulator in just the same state, whatever their numbers
+// were. So a bad reading or setpoint can't affect any later command or model either.
+pub fn bad_inputs_leave_no_trace(
+  running: Regulator,
+  one: Sample,
+  other: Sample,
+) -> ProofOnly<Bool> {
+  claim if running.refuses(one) and running.refuses(other) { result }
+
+  var first = copy running, second = copy running
+  _ = first.step(one.setpoint, one.reading) catch _ {}
+  _ = second.step(other.setpoint, other.reading) catch _ {}
+  proof_only(identical(first, second))
 }

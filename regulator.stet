@@ -83,7 +83,8 @@ pub fn Regulator.new(settings: Settings, command: F64) -> Regulator fails SetupE
 // Call this once for every sample. If it fails, the sample counts as missed: the command is taken
 // to stay as it was, and the next call can go ahead as usual. So if there's no reading, pass NaN.
 pub fn Regulator.step(edit self, setpoint: F64, reading: F64) -> Output fails StepError {
-  spec is_usable = (old @readings).low <= reading <= (old @readings).high
+  spec is_good_reading = (old @readings).low <= reading <= (old @readings).high
+  spec is_good_setpoint = (old @readings).low <= setpoint <= (old @readings).high
   spec commands = old @learner.gate.recent + [old @feedback.command]
 
   claim if succeeds {
@@ -102,8 +103,26 @@ pub fn Regulator.step(edit self, setpoint: F64, reading: F64) -> Output fails St
   claim if succeeds and @learner.gate.is_quiet() { result.learning == :frozen }
   claim (succeeds and result.learning == :learned) or identical(@model(), (old self).model())
 
-  claim if not is_usable { fails }
+  // A failure names the input that's at fault. With good inputs, it can only be an overflow.
+  claim if not is_good_reading {
+    fails :bad_reading(refused) and identical(refused, reading)
+  } else if not is_good_setpoint {
+    fails :bad_setpoint(refused) and identical(refused, setpoint)
+  } else {
+    succeeds or fails :overflow
+  }
+
   claim if fails { identical(@command(), (old self).command()) }
+
+  // A new setpoint asks for a move.
+  claim @learner.gate.prompted_for
+    == if is_good_reading
+        and is_good_setpoint
+        and (old @feedback.last_sample)?.setpoint != setpoint {
+          max(0, @learner.gate.window - 1)
+        } else {
+          max(0, old @learner.gate.prompted_for - 1)
+        }
 
   applied = @feedback.command
   @respond(Sample { setpoint, reading }) catch error {
@@ -144,6 +163,14 @@ pub fn Regulator.override(edit self, command: F64) fails BadCommand {
     and identical(@model(), (old self).model())
   claim identical(@learner.gate.recent, old @learner.gate.recent)
 
+  // It asks for a move if it changes the command by at least half of `min_variation`.
+  claim @learner.gate.prompted_for
+    == if succeeds and (command - (old self).command()).abs() >= @learner.gate.min_variation / 2.0 {
+      @learner.gate.window
+    } else {
+      old @learner.gate.prompted_for
+    }
+
   if not @feedback.limits.has(command) { fail BadCommand { command } }
 
   // Half the threshold each way is enough to start learning. Less is mere rounding by the actuator.
@@ -175,3 +202,8 @@ internal spec fn Regulator.follows(self, settings: Settings) -> Bool {
 }
 
 internal spec fn Regulator.samples_since_design(self) -> Int { @tuner.elapsed }
+
+internal spec fn Regulator.refuses(self, sample: Sample) -> Bool {
+  not (@readings.low <= sample.reading <= @readings.high)
+    or not (@readings.low <= sample.setpoint <= @readings.high)
+}

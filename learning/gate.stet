@@ -10,7 +10,7 @@ pub type Gate {
   pub readonly recent: List<F64> = [],
   was_varied: Bool = false,
   // For this many more samples, commands that begin to vary do so because the user asked.
-  prompted_for: Size = 0,
+  pub readonly prompted_for: Size = 0,
   // The samples that have been judged since the last disturbance, up to `window`.
   pub readonly calm_for: Size,
 }
