@@ -55,6 +55,49 @@ spec fn are_spaced(times: [Int], interval: Int) -> Bool {
   every index in 1..times.size { times[index] - times[index - 1] >= interval }
 }
 
+// After any calls, a step leaves the model alone if no two of the last window's commands were
+// `min_variation` apart. This keeps its own record of what the actuator had in each sample.
+pub fn quiet_commands_freeze_the_model(
+  settings: Settings,
+  command: F64,
+  calls: [Call],
+  next: Sample,
+) -> ProofOnly<Bool> {
+  claim if succeeds { result }
+
+  var running = Regulator(settings, command), applied = List<F64>()
+  for call in calls {
+    // The commands that the regulator judges are the last ones in the caller's own record.
+    invariant running.follows(settings)
+    invariant identical(running.recent_commands(), last_of(applied, settings.window()))
+
+    match call {
+      :step(setpoint, reading) => {
+        applied.push(running.command())
+        _ = running.step(setpoint, reading) catch _ { continue }
+      }
+      :override(given) => running.override(given) catch _ { continue }
+    }
+  }
+
+  before = copy running.model()
+  applied.push(running.command())
+  _ = running.step(next.setpoint, next.reading) catch _ {}
+
+  spec recent = last_of(applied, settings.window())
+  proof_only(if are_within(recent, settings.min_variation) { identical(running.model(), before) })
+}
+
+spec fn last_of(commands: [F64], count: Int) -> [F64] {
+  commands[max(0, commands.size - max(0, count))..]
+}
+
+spec fn are_within(commands: [F64], distance: F64) -> Bool {
+  every a in commands {
+    every b in commands { a - b < distance }
+  }
+}
+
 // Two steps that are refused leave the regulator in just the same state, whatever their numbers
 // were. So a bad reading or setpoint can't affect any later command or model either.
 pub fn bad_inputs_leave_no_trace(

@@ -192,9 +192,13 @@ pub fn Regulator.rejection(self) -> Rejection? { @tuner.rejection }
 
 // Whether the regulator's rules are the ones in these settings.
 internal spec fn Regulator.follows(self, settings: Settings) -> Bool {
+  pole = (-1.0 / settings.time_constant).exp()
   identical(@readings, settings.readings)
     and identical(@feedback.limits, settings.commands)
     and identical(@learner.gate.min_variation, settings.min_variation)
+    and @learner.gate.window == settings.window()
+    and identical(@feedback.pole, pole)
+    and identical(@tuner.needs.pole, pole)
     and identical(@tuner.needs.plausible_step, settings.plausible_step)
     and identical(@tuner.needs.max_condition, settings.max_condition)
     and identical(@tuner.needs.max_sensitivity, settings.max_sensitivity)
@@ -207,3 +211,5 @@ internal spec fn Regulator.refuses(self, sample: Sample) -> Bool {
   not (@readings.low <= sample.reading <= @readings.high)
     or not (@readings.low <= sample.setpoint <= @readings.high)
 }
+
+internal spec fn Regulator.recent_commands(self) -> [F64] { @learner.gate.recent }

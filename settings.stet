@@ -79,3 +79,11 @@ internal fn Settings.requirements(self) -> Requirements {
     max_sensitivity: @max_sensitivity,
   }
 }
+
+// How many commands are judged together: three time constants, the delay, and one for each weight.
+internal spec fn Settings.window(self) -> Int {
+  ((3.0 * @time_constant).ceil().to_int() else 0)
+    + @guess.delay
+    + @guess.reading_weights.size
+    + @guess.command_weights.size
+}

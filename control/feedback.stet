@@ -13,7 +13,7 @@ pub type Feedback {
   pub readonly last_sample: Sample? = none,
   // What the controller last asked for, which the actuator may not have been given.
   wanted: F64,
-  pole: F64,
+  pub readonly pole: F64,
   // Turns setpoints into targets, with a lag for each order past the first. To follow a bare step,
   // a process of a higher order would need a violent kick.
   setpoint_smoother: Smoother,
