@@ -1,6 +1,9 @@
 // Solves the polynomial equation  a x + q^delay b y = target  for x and y.
+
+must not panic
+
 import ./matrix { Matrix }
-import ./polynomial { coefficient }
+import ./polynomial { Power, coefficient }
 
 pub data Solution {
   x: List<F64>,
@@ -11,9 +14,12 @@ pub data Solution {
 }
 
 // Returns the solution whose y is shorter than a, or none if the equation is exactly singular.
-pub fn solve(a: [F64], b: [F64], delay: Size, target: [F64]) -> Solution? {
+pub fn solve(a: [F64], b: [F64], delay: Power, target: [F64]) -> Solution? {
   require a.size >= 2 and a[0] == 1.0 and b.size >= 1
   require target.size <= delay + a.size + b.size - 2
+  claim if result is some(solution) {
+    solution.x.size == delay + b.size - 1 and solution.y.size == a.size - 1
+  }
 
   b_norm = polynomial.norm(b)
   if b_norm == 0.0 { return none }
@@ -33,6 +39,8 @@ pub fn solve(a: [F64], b: [F64], delay: Size, target: [F64]) -> Solution? {
 
 // The matrix that takes the coefficients of x and then y to those of  a x + b y.
 fn sylvester_matrix(a: [F64], b: [F64]) -> Matrix {
+  require a.size >= 1 and b.size >= 1
+
   x_size = b.size - 1
   Matrix.new(x_size + a.size - 1, (power, unknown) => {
     if unknown < x_size {
@@ -45,7 +53,9 @@ fn sylvester_matrix(a: [F64], b: [F64]) -> Matrix {
 
 // Returns a quotient and a remainder such that  dividend = divisor quotient + q^terms remainder.
 // The divisor has to begin with 1.
-fn divide(dividend: [F64], divisor: [F64], terms: Size) -> (List<F64>, List<F64>) {
+fn divide(dividend: [F64], divisor: [F64], terms: Power) -> (List<F64>, List<F64>) {
+  require divisor.size >= 1
+
   var quotient = copy dividend
   quotient.grow_to(max(dividend.size, terms + divisor.size - 1), 0.0)
   for term in 0..terms {

@@ -4,6 +4,9 @@
 // An F64 has 53 bits, so more halvings than this wouldn't narrow a search of 0 to 1.
 const halvings = 53
 
+// A power of q. A model's can be one more than the largest Size, since its delay is a Size.
+pub type Power = Int where 0 <= it <= (1 << 56) + 1
+
 // Returns 0 for a power that the polynomial doesn't have.
 pub fn coefficient(polynomial: [F64], power: Int) -> F64 { polynomial.get(power) else 0.0 }
 
@@ -26,7 +29,7 @@ pub fn multiply(a: [F64], b: [F64]) -> List<F64> {
 }
 
 // Multiplies by q to the power of `samples`.
-pub fn delay(polynomial: [F64], samples: Size) -> List<F64> {
+pub fn delay(polynomial: [F64], samples: Power) -> List<F64> {
   List.filled(samples, 0.0) + polynomial
 }
 
