@@ -1,7 +1,7 @@
 import ./control/design { Rejection, Requirements }
 import ./control/model { Model }
 import ./control/plausibility { PlausibleStep }
-import ./numeric/polynomial { pole_of }
+import ./numeric/polynomial { longest_time_constant, pole_of }
 import ./numeric/range { Range }
 
 // All times are in samples.
@@ -57,7 +57,8 @@ SetupError is Shown {
 
 // Each test is written so that a NaN fails it.
 internal fn Settings.first_invalid(self) -> Setting? {
-  if not (@time_constant > 0.0 and pole_of(@time_constant) < 1.0) { return :time_constant }
+  if not (0.0 < @time_constant <= longest_time_constant) { return :time_constant }
+  if not (pole_of(@time_constant) < 1.0) { return :time_constant }
   if not is_finite_above(@commands.high - @commands.low, 0.0) { return :commands }
   if not is_finite_above(@readings.high - @readings.low, 0.0) { return :readings }
   if not @plausible_step.is_valid() { return :plausible_step }

@@ -27,6 +27,10 @@ pub type Evidence {
   smoothers: List<Smoother>,
   terms: List<F64>,
 }
+  // There's a term for each change in the readings, and for each in the commands past the delay.
+  claim @readings.size() >= 2 and @commands.size() > @delay
+  claim @terms.size == (@readings.size() - 1) + (@commands.size() - @delay - 1)
+  claim @smoothers.size == @terms.size
 
 // `time_constant` is the chosen response's.
 pub fn Evidence.new(shape: Model, time_constant: F64) -> Evidence {
@@ -85,5 +89,7 @@ fn Evidence.smooth_latest_equation(edit self, trust: F64) {
 }
 
 fn changes(newest_first: [F64]) -> List<F64> {
+  require newest_first.size >= 1
+
   List.filled_by(newest_first.size - 1, age => newest_first[age] - newest_first[age + 1])
 }

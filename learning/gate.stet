@@ -2,20 +2,23 @@
 
 pub type Verdict = open | too_little_variation | disturbed
 
+// A window can be too long for a Size, since it's the sum of a delay and three time constants.
+pub type Samples = Int where it >= 0
+
 pub type Gate {
   pub readonly min_variation: F64,
   // How many commands are judged together, and how long a disturbance takes to pass.
-  pub readonly window: Size,
+  pub readonly window: Samples,
   // The last `window` commands, oldest first.
   pub readonly recent: List<F64> = [],
   was_varied: Bool = false,
   // For this many more samples, commands that begin to vary do so because the user asked.
-  pub readonly prompted_for: Size = 0,
+  pub readonly prompted_for: Samples = 0,
   // The samples that have been judged since the last disturbance, up to `window`.
-  pub readonly calm_for: Size,
+  pub readonly calm_for: Samples,
 }
 
-pub fn Gate.new(min_variation: F64, window: Size) -> Gate {
+pub fn Gate.new(min_variation: F64, window: Samples) -> Gate {
   claim identical(result.min_variation, min_variation) and result.window == window
 
   Gate { min_variation, window, calm_for: window }

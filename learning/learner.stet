@@ -1,6 +1,9 @@
 // Keeps a model of the process up to date.
+
+must not panic
+
 import ../control/model { Model }
-import ../numeric/polynomial { pole_of }
+import ../numeric/polynomial { longest_time_constant, pole_of }
 import ./evidence { Evidence }
 import ./gate { Gate }
 import ./least_squares { Fit }
@@ -27,13 +30,15 @@ pub type Learner {
   pub readonly gate: Gate,
   evidence: Evidence,
 }
+  claim @fit.weights.size == @model.order() + @model.command_weights.size
+  claim @evidence.causes().size == @fit.weights.size
 
 // `time_constant` is the chosen response's. It and `memory` are in samples.
 pub fn Learner.new(guess: Model, time_constant: F64, min_variation: F64, memory: F64?) -> Learner {
+  require 0.0 < time_constant <= longest_time_constant
   claim identical(result.gate.min_variation, min_variation)
 
-  settling = (window_in_time_constants * time_constant).ceil().to_int()
-    else panic("the time constant was checked with the other settings")
+  settling = (window_in_time_constants * time_constant).ceil().to_int() else never
   window = settling + guess.order() + guess.delay + guess.command_weights.size
   forgetting = pole_of(memory else (default_memory_in_windows * F64(window)))
   weights = guess.reading_weights + guess.command_weights

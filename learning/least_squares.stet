@@ -8,6 +8,8 @@ pub type Fit {
   forgetting: F64,
   columns: List<Column>,
 }
+  claim @columns.size == @weights.size
+  claim every index, column in @columns { column.above.size == index }
 
 // One weight's part of the covariance.
 type Column {
@@ -36,6 +38,9 @@ pub fn Fit.new(guess: [F64], variances: [F64], forgetting: F64) -> Fit {
 
 // Returns the fit with one more sample in it, or none if the arithmetic overflows.
 pub fn Fit.refined(self, inputs: [F64], output: F64) -> Fit? {
+  require inputs.size == @weights.size
+  claim if result is some(next) { next.weights.size == @weights.size }
+
   var next = copy self
   gains = next.shrink_covariance(inputs)
   error = output - math.dot(@weights, inputs)
@@ -45,6 +50,9 @@ pub fn Fit.refined(self, inputs: [F64], output: F64) -> Fit? {
 
 // Returns how far each weight should move for each unit of the sample's error.
 fn Fit.shrink_covariance(edit self, inputs: [F64]) -> List<F64> {
+  require inputs.size == @weights.size
+  claim result.size == inputs.size
+
   var gains = List<F64>(), error_variance = @forgetting
   for index, input in inputs {
     edit column = @columns[index]

@@ -36,6 +36,9 @@ pub fn delay(polynomial: [F64], samples: Power) -> List<F64> {
 // The sum of the coefficients' magnitudes.
 pub fn norm(polynomial: [F64]) -> F64 { polynomial.sum(each => each.abs()) }
 
+// Before a time constant gets this long, its pole rounds to 1, so that its motion never shrinks.
+pub const longest_time_constant = 2e16
+
 // The pole of a motion that shrinks by a factor of e in `time_constant` samples.
 pub fn pole_of(time_constant: F64) -> F64 { (-1.0 / time_constant).exp() }
 

@@ -1,9 +1,17 @@
 // A signal's last few values.
 pub type History { pub readonly newest_first: List<F64> }
 
-pub fn History.new(size: Size) -> History { History { newest_first: List.filled(size, 0.0) } }
+pub fn History.new(size: Int) -> History {
+  require size >= 0
+
+  History { newest_first: List.filled(size, 0.0) }
+}
+
+pub fn History.size(self) -> Size { @newest_first.size }
 
 pub fn History.push(edit self, value: F64) {
+  claim @size() == (old self).size()
+
   @newest_first.insert(0, value)
   _ = @newest_first.pop()
 }
