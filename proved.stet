@@ -36,7 +36,8 @@ pub fn design_times(settings: Settings, command: F64, calls: [Call]) -> List<Int
   for call in calls {
     // No call changes the interval, and the regulator's count agrees with the caller's own.
     invariant running.follows(settings) and are_spaced(times, settings.redesign_interval)
-    invariant times.last() is some(latest) and latest + running.samples_since_design() == sample
+    invariant times.last() is some(latest)
+      and running.samples_since_design() == min(sample - latest, settings.redesign_interval)
 
     match call {
       :step(setpoint, reading) => {

@@ -3,6 +3,10 @@
 
 pub module
 
+// A panic would leave a process with no controller. This covers all the modules that are imported.
+must not panic
+must terminate
+
 import ./control/design
 import ./control/feedback { Feedback, Sample }
 import ./control/model as models
@@ -55,6 +59,8 @@ BadCommand is Shown {
 }
 
 pub type Regulator { readings: Range, feedback: Feedback, learner: Learner, tuner: Tuner }
+  // The feedback can run the controller in charge, and any that's designed for the latest fit.
+  claim @feedback.suits(@tuner.controller.model) and @feedback.suits(@learner.model)
 
 // `command` is what the actuator has now. The regulator carries on from there without a jump.
 pub fn Regulator.new(settings: Settings, command: F64) -> Regulator fails SetupError {

@@ -35,6 +35,8 @@ pub type Controller {
   // The most that its loop amplifies a disturbance, at any frequency tried.
   pub readonly sensitivity: F64,
 }
+  claim @r.size == @model.delay + @model.command_weights.size
+  claim @s.size == @model.order() + 1 and @t.size == @model.order() + 1
 
 pub type Rejection =
   | implausible(Implausibility)

@@ -3,6 +3,7 @@
 import ../numeric/range { Range }
 import ../numeric/signals { History, Smoother }
 import ./design { Controller }
+import ./model { Model }
 
 pub data Sample { setpoint: F64, reading: F64 }
 
@@ -23,9 +24,16 @@ pub type Feedback {
 }
   claim @limits.low <= @command <= @limits.high
 
-// Every controller that it runs has to be for a model of the same shape as this one's.
+// Whether it remembers just enough to run a controller for a model of this shape.
+pub spec fn Feedback.suits(self, model: Model) -> Bool {
+  @targets.size() == model.order() + 1
+    and @readings.size() == model.order() + 1
+    and @commands.size() == model.delay + model.command_weights.size
+}
+
 pub fn Feedback.new(controller: Controller, pole: F64, limits: Range, command: F64) -> Feedback {
   require limits.has(command)
+  claim result.suits(controller.model)
 
   Feedback {
     limits,
@@ -42,6 +50,8 @@ pub fn Feedback.new(controller: Controller, pole: F64, limits: Range, command: F
 // Moves on by one sample and updates the command. If the arithmetic overflows, it holds the
 // command and returns false.
 pub fn Feedback.respond(edit self, controller: Controller, sample: Sample) -> Bool {
+  proved require @suits(controller.model)
+
   is_finite = @advance(controller, sample)
   if is_finite { @command = @wanted.clamp(@limits.low, @limits.high) }
   is_finite
@@ -49,6 +59,8 @@ pub fn Feedback.respond(edit self, controller: Controller, sample: Sample) -> Bo
 
 // Moves on by one sample that had no reading, and holds the command.
 pub fn Feedback.coast(edit self, controller: Controller) {
+  proved require @suits(controller.model)
+
   if @last_sample is some(sample) { _ = @advance(controller, sample) }
 }
 
@@ -59,6 +71,8 @@ pub fn Feedback.override(edit self, command: F64) {
 }
 
 fn Feedback.advance(edit self, controller: Controller, sample: Sample) -> Bool {
+  proved require @suits(controller.model)
+
   if @last_sample is none { @rest_at(sample.reading) }
   @last_sample = sample
   @targets.push(@setpoint_smoother.smooth(sample.setpoint))
@@ -80,6 +94,8 @@ fn Feedback.rest_at(edit self, reading: F64) {
 }
 
 fn Feedback.change_in_command(self, controller: Controller) -> F64 {
+  proved require @suits(controller.model)
+
   targets = @targets.newest_first
   readings = @readings.newest_first
   commands = @commands.newest_first

@@ -10,8 +10,8 @@ pub type Tuner {
   pub readonly controller: Controller,
   // Why the latest redesign was rejected, if it was.
   pub readonly rejection: Rejection? = none,
-  // The samples since the latest design, whether or not it was accepted.
-  pub readonly elapsed: Int = 0,
+  // The samples since the latest design, whether or not it was accepted, up to `interval`.
+  pub readonly elapsed: Size = 0,
   // Whether the model has learned since then. If not, a redesign would give the same answer.
   is_stale: Bool = false,
 }
@@ -30,14 +30,14 @@ pub fn Tuner.tick(edit self, model: Model, has_learned: Bool) -> Redesign {
   spec is_due = (has_learned or old @is_stale) and old @elapsed + 1 >= old @interval
 
   claim (result is not :not_due) == is_due
-  claim @elapsed == if is_due { 0 } else { old @elapsed + 1 }
+  claim @elapsed == if is_due { 0 } else { min(old @elapsed + 1, @interval) }
   claim if result is :accepted {
     identical(@controller.model, model)
   } else {
     identical(@controller, old @controller)
   }
 
-  @elapsed += 1
+  @count_sample()
   if has_learned { @is_stale = true }
   if not @is_stale or @elapsed < @interval { return :not_due }
 
@@ -53,4 +53,6 @@ pub fn Tuner.tick(edit self, model: Model, has_learned: Bool) -> Redesign {
 }
 
 // Moves on by one sample that had no reading.
-pub fn Tuner.miss(edit self) { @elapsed += 1 }
+pub fn Tuner.miss(edit self) { @count_sample() }
+
+fn Tuner.count_sample(edit self) { @elapsed = min(@elapsed + 1, @interval) }

@@ -1,7 +1,4 @@
 // Keeps a model of the process up to date.
-
-must not panic
-
 import ../control/model { Model }
 import ../numeric/polynomial { longest_time_constant, pole_of }
 import ./evidence { Evidence }

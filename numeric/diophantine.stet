@@ -1,7 +1,4 @@
 // Solves the polynomial equation  a x + q^delay b y = target  for x and y.
-
-must not panic
-
 import ./matrix { Matrix }
 import ./polynomial { Power, coefficient }
 

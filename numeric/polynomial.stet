@@ -19,10 +19,26 @@ pub fn subtract(a: [F64], b: [F64]) -> List<F64> { add(a, scale(b, -1.0)) }
 pub fn scale(polynomial: [F64], factor: F64) -> List<F64> { polynomial.map(each => each * factor) }
 
 pub fn multiply(a: [F64], b: [F64]) -> List<F64> {
+  claim if a.size >= 1 and b.size >= 1 { result.size == a.size + b.size - 1 }
+  claim if a.first() == 1.0 and b.first() == 1.0 { result[0] == 1.0 }
+
   if a.is_empty() or b.is_empty() { return [] }
   var product = List.filled(a.size + b.size - 1, 0.0)
+  spec begin_with_one = a[0] == 1.0 and b[0] == 1.0
   for i, x in a {
-    for j, y in b { product[i + j] += x * y }
+    // Only the first of all the terms adds to the constant.
+    invariant if begin_with_one {
+      product[0] == if i == 0 { 0.0 } else { 1.0 }
+    }
+
+    for j, y in b {
+      // The same holds partway through a row.
+      invariant if begin_with_one {
+        product[0] == if i + j == 0 { 0.0 } else { 1.0 }
+      }
+
+      product[i + j] += x * y
+    }
   }
 
   product
@@ -43,6 +59,8 @@ pub const longest_time_constant = 2e16
 pub fn pole_of(time_constant: F64) -> F64 { (-1.0 / time_constant).exp() }
 
 pub fn with_poles(poles: [F64]) -> List<F64> {
+  claim result.size == poles.size + 1
+
   var product: List<F64> = [1.0]
   for pole in poles { product = multiply(product, [1.0, -pole]) }
   product
@@ -70,6 +88,8 @@ pub fn is_stable(polynomial: [F64]) -> Bool {
 
 // Shrinks all the poles by one factor, just enough that none is farther out than `radius`.
 pub fn pull_poles_within(polynomial: [F64], radius: F64) -> List<F64> {
+  claim result.size == polynomial.size
+
   if is_stable(scale_poles(polynomial, 1.0 / radius)) { return copy polynomial }
   var enough = 0.0, too_large = 1.0
   for _ in 0..halvings {
