@@ -65,7 +65,11 @@ pub type Regulator { readings: Range, feedback: Feedback, learner: Learner, tune
 // `command` is what the actuator has now. The regulator carries on from there without a jump.
 pub fn Regulator.new(settings: Settings, command: F64) -> Regulator fails SetupError {
   claim if succeeds {
-    result.follows(settings) and result.samples_since_design() == 0
+    result.follows(settings) and result.samples_since_design() == 0 and result.rejection() is none
+  }
+
+  claim if fails :guess_rejected(why) {
+    settings.requirements().is_true_reason(why, settings.guess)
   }
 
   if settings.first_invalid() is some(setting) { fail :invalid(setting) }
@@ -102,6 +106,18 @@ pub fn Regulator.step(edit self, setpoint: F64, reading: F64) -> Output fails St
     identical(@controller().model, result.model)
   } else {
     identical(@controller(), (old self).controller())
+  }
+
+  // The reason for a rejection is true of the model that's returned, and stands until the next
+  // redesign.
+  claim if succeeds and result.redesign is :rejected(why) {
+    @tuner.needs.is_true_reason(why, result.model)
+      and @rejection() is some(kept)
+      and identical(kept, why)
+  } else if succeeds and result.redesign is :accepted {
+    @rejection() is none
+  } else {
+    identical(@rejection(), (old self).rejection())
   }
 
   // Learning freezes while the commands that were really applied hardly vary.
@@ -167,6 +183,7 @@ pub fn Regulator.override(edit self, command: F64) fails BadCommand {
   claim identical(@command(), if succeeds { command } else { (old self).command() })
   claim identical(@controller(), (old self).controller())
     and identical(@model(), (old self).model())
+    and identical(@rejection(), (old self).rejection())
   claim identical(@learner.gate.recent, old @learner.gate.recent)
 
   // It asks for a move if it changes the command by at least half of `min_variation`.

@@ -64,37 +64,99 @@ pub spec fn Requirements.are_met_by(self, controller: Controller) -> Bool {
   @plausible_step.allows(controller.model)
     and controller.condition <= @max_condition
     and controller.sensitivity <= @max_sensitivity
+    and is_for_pole(controller, @pole)
+}
+
+// The controller and its numbers are the ones for its model and this pole, and its loop is within
+// 1% of the chosen one.
+pub spec fn is_for_pole(controller: Controller, pole: F64) -> Bool {
+  draft_for(controller.model, pole) is some(draft)
+    and identical(controller.r, draft.r)
+    and identical(controller.s, draft.s)
+    and identical(controller.condition, draft.condition)
+    and identical(controller.sensitivity, draft.sensitivity(pole))
+    and is_within_one_percent(draft)
+}
+
+// Whether this is really what's wrong with the model.
+pub spec fn Requirements.is_true_reason(self, why: Rejection, model: Model) -> Bool {
+  match why {
+    :implausible(objection) => @plausible_step.is_true_objection(objection, model)
+    :nearly_singular(told) => if draft_for(model, @pole) is some(draft) {
+      identical(told, draft.condition) and not (told <= @max_condition)
+    } else {
+      told == F64.infinity()
+    }
+    :imprecise => draft_for(model, @pole) is some(draft) and not is_within_one_percent(draft)
+    :fragile(told) => draft_for(model, @pole) is some(draft)
+      and identical(told, draft.sensitivity(@pole))
+      and not (told <= @max_sensitivity)
+  }
+}
+
+spec fn is_within_one_percent(draft: Draft) -> Bool {
+  draft.misplacement() < 0.01 * draft.chosen.sum()
+}
+
+// Returns the controller for this model, if it passes every check.
+pub fn design(model: Model, needs: Requirements) -> Controller fails Rejection {
+  claim if succeeds { identical(result.model, model) and needs.are_met_by(result) }
+  claim if fails why { needs.is_true_reason(why, model) }
+
+  if needs.plausible_step.objection(model) is some(why) { fail :implausible(why) }
+  draft = draft_for(model, needs.pole) else fail :nearly_singular(F64.infinity())
+
+  // Each test is written so that a NaN fails it.
+  condition = draft.condition
+  if not (condition <= needs.max_condition) { fail :nearly_singular(condition) }
+  if not (draft.misplacement() < placement_tolerance * draft.chosen.sum()) { fail :imprecise }
+  sensitivity = draft.sensitivity(needs.pole)
+  if not (sensitivity <= needs.max_sensitivity) { fail :fragile(sensitivity) }
+
+  // T cancels the poles that came from the model, so a setpoint meets only the chosen one.
+  t = polynomial.scale(draft.observer, (1.0 - needs.pole) / model.drive())
+  Controller { r: take draft.r, s: take draft.s, t, model, condition, sensitivity }
+}
+
+// A solution of the design equation that hasn't been checked yet.
+type Draft {
+  r: List<F64>,
+  s: List<F64>,
+  condition: F64,
+  // Has the model's own poles, pulled in.
+  observer: List<F64>,
+  // These have the poles that the loop should have, those that it has with the feedback cut, and
+  // those that it really has.
+  chosen: List<F64>,
+  open: List<F64>,
+  placed: List<F64>,
 }
 
 // Gives the loop one pole at the chosen place, and the model's own poles, pulled in until none is
 // slower than that. Putting them all at the chosen place would spend feedback on slowing a quick
-// process down, which makes a loop fragile.
-pub fn design(model: Model, needs: Requirements) -> Controller fails Rejection {
-  claim if succeeds { identical(result.model, model) and needs.are_met_by(result) }
+// process down, which makes a loop fragile. Returns none if the equation is exactly singular.
+fn draft_for(model: Model, pole: F64) -> Draft? {
+  claim if result is some(draft) {
+    draft.r.size == model.delay + model.command_weights.size
+      and draft.s.size == model.order() + 1
+      and draft.observer.size == model.order() + 1
+  }
 
-  if needs.plausible_step.objection(model) is some(why) { fail :implausible(why) }
-
-  observer = polynomial.pull_poles_within(model.denominator(), needs.pole)
-  chosen = multiply(observer, [1.0, -needs.pole])
+  observer = polynomial.pull_poles_within(model.denominator(), pole)
+  chosen = multiply(observer, [1.0, -pole])
   a = multiply(model.denominator(), integrator)
-  solution = diophantine.solve(a, model.command_weights, model.delay + 1, chosen)
-    else fail :nearly_singular(F64.infinity())
+  solution = try diophantine.solve(a, model.command_weights, model.delay + 1, chosen)
   diophantine.Solution { x: r, y: s, condition } = take solution
 
-  // Each test is written so that a NaN fails it.
-  if not (condition <= needs.max_condition) { fail :nearly_singular(condition) }
-
-  placed = polynomial.add(multiply(a, r), multiply(model.numerator(), s))
-  misplacement = polynomial.norm(polynomial.subtract(placed, chosen))
-  if not (misplacement < placement_tolerance * chosen.sum()) { fail :imprecise }
-
-  sensitivity = peak_ratio(multiply(a, r), placed, (1.0 - needs.pole) / 10.0)
-  if not (sensitivity <= needs.max_sensitivity) { fail :fragile(sensitivity) }
-
-  // T cancels the poles that came from the model, so a setpoint meets only the chosen one.
-  t = polynomial.scale(observer, (1.0 - needs.pole) / model.drive())
-  Controller { r, s, t, model, condition, sensitivity }
+  open = multiply(a, r)
+  placed = polynomial.add(open, multiply(model.numerator(), s))
+  Draft { r, s, condition, observer, chosen, open, placed }
 }
+
+// How far rounding has moved the loop from the chosen one.
+fn Draft.misplacement(self) -> F64 { polynomial.norm(polynomial.subtract(@placed, @chosen)) }
+
+fn Draft.sensitivity(self, pole: F64) -> F64 { peak_ratio(@open, @placed, (1.0 - pole) / 10.0) }
 
 // The largest ratio of two polynomials' magnitudes, from `lowest_frequency` up to pi, which is the
 // highest that samples can show.

@@ -156,3 +156,18 @@ test "any model gets a finite controller or a rejection" (
   controller = design(Model { reading_weights, command_weights, delay }, usual) catch _ { return }
   expect (controller.r + controller.s + controller.t).all(each => each.is_finite())
 }
+
+test "a rejection reads as a sentence" {
+  (why, sentence) = each(
+    (Rejection.nearly_singular(2e3), "the model is nearly singular (2000 is over max_condition)"),
+    (:fragile(12.5), "the loop would be fragile (12.5 is over max_sensitivity)"),
+    (:imprecise, "rounding would move the poles, so sample less often or use a lower order"),
+    (:implausible(:not_finite), "the model is implausible, since a weight isn't finite"),
+    (
+      :implausible(:wrong_direction),
+      "the model is implausible, since the reading would end up going the wrong way",
+    ),
+  )
+
+  expect "{why}" == sentence
+}

@@ -32,6 +32,7 @@ Implausibility is Shown {
 // Returns what's wrong with the model, or none if it's plausible.
 pub fn PlausibleStep.objection(self, model: Model) -> Implausibility? {
   claim (result is none) == @allows(model)
+  claim if result is some(why) { @is_true_objection(why, model) }
 
   if not model.is_finite() { return :not_finite }
   moved = model.step_response(@after)
@@ -43,12 +44,27 @@ pub fn PlausibleStep.objection(self, model: Model) -> Implausibility? {
 
 pub spec fn PlausibleStep.allows(self, model: Model) -> Bool {
   moved = model.step_response(@after)
-  (every weight in model.reading_weights { weight.is_finite() })
-    and (every weight in model.command_weights { weight.is_finite() })
+  has_finite_weights(model)
     and @moves.low <= moved <= @moves.high
     and if moved > 0.0 {
       model.command_weights.sum() > 0.0
     } else {
       model.command_weights.sum() < 0.0
     }
+}
+
+// Whether this is really what's wrong with the model.
+pub spec fn PlausibleStep.is_true_objection(self, why: Implausibility, model: Model) -> Bool {
+  moved = model.step_response(@after)
+  is_in_range = @moves.low <= moved <= @moves.high
+  match why {
+    :not_finite => not has_finite_weights(model)
+    :step_response(told) => has_finite_weights(model) and identical(told, moved) and not is_in_range
+    :wrong_direction => has_finite_weights(model) and is_in_range and not @allows(model)
+  }
+}
+
+spec fn has_finite_weights(model: Model) -> Bool {
+  (every weight in model.reading_weights { weight.is_finite() })
+    and (every weight in model.command_weights { weight.is_finite() })
 }

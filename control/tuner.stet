@@ -31,6 +31,13 @@ pub fn Tuner.tick(edit self, model: Model, has_learned: Bool) -> Redesign {
 
   claim (result is not :not_due) == is_due
   claim @elapsed == if is_due { 0 } else { min(old @elapsed + 1, @interval) }
+  claim match result {
+    :not_due => identical(@rejection, old @rejection)
+    :accepted => @rejection is none
+    :rejected(why) =>
+      @rejection is some(kept) and identical(kept, why) and @needs.is_true_reason(why, model)
+  }
+
   claim if result is :accepted {
     identical(@controller.model, model)
   } else {
