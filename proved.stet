@@ -56,6 +56,35 @@ spec fn are_spaced(times: [Int], interval: Int) -> Bool {
   every index in 1..times.size { times[index] - times[index - 1] >= interval }
 }
 
+// A step redesigns exactly when the interval has passed and the model has learned since the last
+// design. So the controller is never left behind for longer than the user chose.
+pub fn redesigns_come_when_due(settings: Settings, command: F64, calls: [Call]) -> Bool {
+  claim if succeeds { result }
+
+  var running = Regulator(settings, command)
+  var wait: Int = settings.redesign_interval
+  var has_learned = false
+  for call in calls {
+    // The regulator's count and its note of what it has learned agree with the caller's own.
+    invariant running.follows(settings) and running.has_learned_since_design() == has_learned
+    invariant wait >= 0 and running.samples_since_design() + wait == settings.redesign_interval
+
+    match call {
+      :step(setpoint, reading) => {
+        wait = max(0, wait - 1)
+        output = running.step(setpoint, reading) catch _ { continue }
+        if output.learning == :learned { has_learned = true }
+        is_due = has_learned and wait == 0
+        if (output.redesign is not :not_due) != is_due { return false }
+        if is_due { (wait, has_learned) = (settings.redesign_interval, false) }
+      }
+      :override(applied) => running.override(applied) catch _ { continue }
+    }
+  }
+
+  true
+}
+
 // After any calls, a step leaves the model alone if no two of the last window's commands were
 // `min_variation` apart. This keeps its own record of what the actuator had in each sample.
 pub fn quiet_commands_freeze_the_model(

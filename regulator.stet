@@ -65,7 +65,10 @@ pub type Regulator { readings: Range, feedback: Feedback, learner: Learner, tune
 // `command` is what the actuator has now. The regulator carries on from there without a jump.
 pub fn Regulator.new(settings: Settings, command: F64) -> Regulator fails SetupError {
   claim if succeeds {
-    result.follows(settings) and result.samples_since_design() == 0 and result.rejection() is none
+    result.follows(settings)
+      and result.samples_since_design() == 0
+      and result.rejection() is none
+      and not result.has_learned_since_design()
   }
 
   claim if fails :guess_rejected(why) {
@@ -236,3 +239,5 @@ internal spec fn Regulator.refuses(self, sample: Sample) -> Bool {
 }
 
 internal spec fn Regulator.recent_commands(self) -> [F64] { @learner.gate.recent }
+
+internal spec fn Regulator.has_learned_since_design(self) -> Bool { @tuner.is_stale }

@@ -13,7 +13,7 @@ pub type Tuner {
   // The samples since the latest design, whether or not it was accepted, up to `interval`.
   pub readonly elapsed: Size = 0,
   // Whether the model has learned since then. If not, a redesign would give the same answer.
-  is_stale: Bool = false,
+  pub readonly is_stale: Bool = false,
 }
   claim @needs.are_met_by(@controller)
 
@@ -30,6 +30,7 @@ pub fn Tuner.tick(edit self, model: Model, has_learned: Bool) -> Redesign {
   spec is_due = (has_learned or old @is_stale) and old @elapsed + 1 >= old @interval
 
   claim (result is not :not_due) == is_due
+  claim @is_stale == (not is_due and (has_learned or old @is_stale))
   claim @elapsed == if is_due { 0 } else { min(old @elapsed + 1, @interval) }
   claim match result {
     :not_due => identical(@rejection, old @rejection)
