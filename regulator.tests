@@ -42,6 +42,37 @@ test "a setting that makes no sense is named" {
   expect Regulator(settings, 0.0) fails SetupError.invalid(setting)
 }
 
+test "a setting at the edge of its rule is valid" {
+  settings = each(
+    Settings { ..oven(), time_constant: 1e-300 },
+    Settings { ..oven(), time_constant: 1e15 },
+    Settings { ..oven(), commands: Range(0.0, 1e-300) },
+    Settings { ..oven(), readings: Range(0.0, 1e-300) },
+    Settings { ..oven(), plausible_step: PlausibleStep { after: 1, moves: Range(2.0, 2.0) } },
+    Settings { ..oven(), min_variation: 1e-300 },
+    Settings { ..oven(), redesign_interval: 1 },
+    Settings { ..oven(), memory: 1.0 },
+    Settings { ..oven(), max_condition: 1.001 },
+    Settings { ..oven(), max_sensitivity: 1.001 },
+  )
+
+  expect settings.first_invalid() is none
+}
+
+test "a setting just past that edge is named" {
+  (settings, setting) = each(
+    (Settings { ..oven(), time_constant: 1.9e16 }, Setting.time_constant),
+    (Settings { ..oven(), memory: 0.999 }, Setting.memory),
+    (Settings { ..oven(), max_condition: each(1.0, F64.infinity()) }, Setting.max_condition),
+    (Settings { ..oven(), max_sensitivity: each(1.0, F64.infinity()) }, Setting.max_sensitivity),
+  )
+
+  expect Regulator(settings, 0.0) fails SetupError.invalid(setting)
+}
+
+// Most users rely on these, so a looser one would let worse designs run their processes.
+expect oven().max_condition == 1e8 and oven().max_sensitivity == 10.0
+
 test "the actuator's present command has to be in its range" {
   expect Regulator(oven(), each(-1.0, 101.0, F64.nan())) fails :invalid(:command)
 }
@@ -82,6 +113,8 @@ test "failures read as sentences" {
   expect "{BadCommand { command: -1.0 }}" == "the command -1 isn't in the range of commands"
   expect "{SetupError.invalid(:memory)}" == "memory has to be at least 1"
   expect "{StepError.bad_reading(9999.0)}" == "the reading 9999 isn't in the range of readings"
+  expect "{StepError.bad_setpoint(9999.0)}" == "the setpoint 9999 isn't in the range of readings"
+  expect "{StepError.overflow}" == "the command was too large to work out"
   expect "{SetupError.guess_rejected(:implausible(:step_response(-2.0)))}"
     == "the guess was rejected: the model is implausible, since a unit step would move the reading by -2"
 }
