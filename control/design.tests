@@ -138,6 +138,9 @@ test "the sensitivity is within 0.5% of what a much finer search finds" {
   expect controller.sensitivity.is_near(peak, 0.005 * peak)
 }
 
+// A NaN has to reach the check on the sensitivity, which it fails.
+expect peak_ratio([F64.nan()], [1.0], 0.01).is_nan()
+
 test "the user decides how fragile is too fragile" {
   model = Kind.integrating.model()
   sensitivity = design(model, usual).sensitivity

@@ -24,6 +24,18 @@ test "a long gap breaks the record" {
   expect evidence.effect() == 0.0
 }
 
+test "a record starts from rest, at the first reading and after a long gap" {
+  var evidence = Evidence(Model { ..shape, delay: each(0, 5) }, 8.0)
+  for (command, reading) in [(40.0, 100.0), (70.0, 20.0)] {
+    for _ in 0..10 {
+      evidence.add(command, reading, 1.0)
+      expect evidence.effect() == 0.0 and evidence.causes() == [0.0, 0.0]
+    }
+
+    for _ in 0..3 { evidence.miss(command) }
+  }
+}
+
 test "a sample that isn't trusted drops what came before it" {
   var evidence = Evidence(shape, 8.0)
   for value in [0.0, 5.0] { evidence.add(value, value, 1.0) }

@@ -64,3 +64,15 @@ test "the window is three time constants, the delay and a sample for each weight
   for _ in 1..24 + 5 + 2 { expect learner.observe(1.0, 0.0) == :learned }
   expect learner.observe(1.0, 0.0) == :frozen
 }
+
+test "trust is 0 while the equation reaches back to a disturbance, and then eases up to 1" {
+  // The window is 26 samples, and a first-order equation of changes reaches back 2.
+  var learner = Learner(Model.lags(1.0, [20.0]), 8.0, 1.0, none), trusts = List<F64>()
+  for _ in 0..30 {
+    _ = learner.observe(0.0, 0.0)
+    trusts.push(learner.trust())
+  }
+
+  expect trusts[..2] == [0.0, 0.0] and trusts[2] > 0.0 and trusts.is_sorted()
+  expect trusts[13] == 0.25 and trusts[25..].all(trust => trust == 1.0)
+}

@@ -128,6 +128,34 @@ test "an outage of the sensor in the middle of a move doesn't spoil the fit" {
   expect rig.departure() < 0.03
 }
 
+test "nor does an outage that's shorter than the process's delay" {
+  var rig =
+    Plant(Model.lags(1.0, [20.0], delay: 40), settings_for(Model.lags(1.5, [20.0], delay: 40)))
+  rig.cycle(4)
+  rig.run(1.0, each(3, 30))
+  rig.loss = 1.0
+  rig.run(1.0, 3)
+  rig.loss = 0.0
+  rig.run(1.0)
+  rig.run(0.0, 300)
+  expect rig.departure() < 0.03
+}
+
+test "an accepted controller takes over at the next sample, and not before" {
+  truth = Kind.slow.model()
+  settings = settings_for(with_gain(truth, 2.0))
+  var rig = Plant(truth, settings)
+  var fixed = Plant(truth, Settings { ..settings, redesign_interval: 100_000 })
+  for setpoint in [0.0, 1.0] {
+    rig.run(setpoint)
+    fixed.run(setpoint)
+  }
+
+  at = rig.outputs.find_where(output => output.redesign == :accepted) else panic("it has learned")
+  expect rig.outputs[at].command == fixed.outputs[at].command
+  expect rig.outputs[at + 1].command != fixed.outputs[at + 1].command
+}
+
 test "an actuator that all but fails gets rejections, and the last controller carries on" {
   truth = Kind.slow.model()
   var rig = tuned(truth)
