@@ -98,6 +98,7 @@ pub fn Regulator.new(settings: Settings, command: F64) -> Regulator fails SetupE
 pub fn Regulator.step(edit self, setpoint: F64, reading: F64) -> Output fails StepError {
   spec is_good_reading = (old @readings).low <= reading <= (old @readings).high
   spec is_good_setpoint = (old @readings).low <= setpoint <= (old @readings).high
+  spec is_new_setpoint = (old @feedback.last_sample)?.setpoint != setpoint
   spec commands = old @learner.gate.recent + [old @feedback.command]
 
   claim if succeeds {
@@ -139,15 +140,12 @@ pub fn Regulator.step(edit self, setpoint: F64, reading: F64) -> Output fails St
 
   claim if fails { identical(@command(), (old self).command()) }
 
-  // A new setpoint asks for a move.
-  claim @learner.gate.prompted_for
-    == if is_good_reading
-        and is_good_setpoint
-        and (old @feedback.last_sample)?.setpoint != setpoint {
-          max(0, @learner.gate.window - 1)
-        } else {
-          max(0, old @learner.gate.prompted_for - 1)
-        }
+  // A new setpoint asks for a move, for one window that starts with this sample.
+  claim if is_good_reading and is_good_setpoint and is_new_setpoint {
+    @learner.gate.prompted_for == max(0, @learner.gate.window - 1)
+  } else {
+    @learner.gate.prompted_for == max(0, old @learner.gate.prompted_for - 1)
+  }
 
   applied = @feedback.command
   @respond(Sample { setpoint, reading }) catch error {
@@ -190,12 +188,12 @@ pub fn Regulator.override(edit self, command: F64) fails BadCommand {
   claim identical(@learner.gate.recent, old @learner.gate.recent)
 
   // It asks for a move if it changes the command by at least half of `min_variation`.
-  claim @learner.gate.prompted_for
-    == if succeeds and (command - (old self).command()).abs() >= @learner.gate.min_variation / 2.0 {
-      @learner.gate.window
-    } else {
-      old @learner.gate.prompted_for
-    }
+  claim if succeeds
+      and (command - (old self).command()).abs() >= @learner.gate.min_variation / 2.0 {
+    @learner.gate.prompted_for == @learner.gate.window
+  } else {
+    @learner.gate.prompted_for == old @learner.gate.prompted_for
+  }
 
   if not @feedback.limits.has(command) { fail BadCommand { command } }
 
