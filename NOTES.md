@@ -18,9 +18,13 @@
 5. An accepted controller gives its model the response that I chose, so I get that response back
    after the process changes.
 6. A reading that my sensor couldn't have given never changes the model, the controller or the command.
+   Nor does a setpoint that it could never report.
+7. A step never panics or hangs, and so never leaves my process with no controller. With a good reading
+   and setpoint, it fails only if the command overflows.
 
 ## Other rules
-- Variation is judged over a window of three time constants, plus the delay, plus the number of weights.
+- Variation is judged over a window of three time constants, rounded up, plus the delay, plus the
+  number of weights.
 - A move is "asked for" for one window after the setpoint changes at all, or after an override that
   changes the command by at least half of `min_variation`.
 - A steady ramp in the commands counts as too little variation, unless it was asked for.
