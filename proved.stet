@@ -86,7 +86,8 @@ pub fn redesigns_come_when_due(settings: Settings, command: F64, calls: [Call]) 
 }
 
 // After any calls, a step leaves the model alone if no two of the last window's commands were
-// `min_variation` apart. This keeps its own record of what the actuator had in each sample.
+// `min_variation` apart, whatever is still on its way through the delay. This keeps its own record
+// of what the actuator had in each sample.
 pub fn quiet_commands_freeze_the_model(
   settings: Settings,
   command: F64,
@@ -115,7 +116,8 @@ pub fn quiet_commands_freeze_the_model(
   _ = running.step(next.setpoint, next.reading) catch _ {}
 
   spec recent = last_of(applied, settings.window())
-  proof_only(if are_within(recent, settings.min_variation) { identical(running.model(), before) })
+  spec arrived = recent[..max(0, recent.size - settings.guess.delay)]
+  proof_only(if are_within(arrived, settings.min_variation) { identical(running.model(), before) })
 }
 
 spec fn last_of(commands: [F64], count: Int) -> [F64] {
