@@ -24,7 +24,7 @@
 
 ## Other rules
 - Variation is judged over a window of three time constants, rounded up, plus the delay, plus the
-  number of weights.
+  number of weights. A move doesn't count until it has come through the delay.
 - A move is "asked for" for one window after the setpoint changes at all, or after an override that
   changes the command by at least half of `min_variation`.
 - A steady ramp in the commands counts as too little variation, unless it was asked for.

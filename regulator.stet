@@ -221,6 +221,7 @@ internal spec fn Regulator.follows(self, settings: Settings) -> Bool {
     and identical(@feedback.limits, settings.commands)
     and identical(@learner.gate.min_variation, settings.min_variation)
     and @learner.gate.window == settings.window()
+    and @learner.gate.delay == settings.guess.delay
     and identical(@feedback.pole, pole)
     and identical(@tuner.needs.pole, pole)
     and identical(@tuner.needs.plausible_step, settings.plausible_step)

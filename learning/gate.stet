@@ -9,6 +9,8 @@ pub type Gate {
   pub readonly min_variation: F64,
   // How many commands are judged together, and how long a disturbance takes to pass.
   pub readonly window: Samples,
+  // The last this many commands haven't reached the process yet.
+  pub readonly delay: Size,
   // The last `window` commands, oldest first.
   pub readonly recent: List<F64> = [],
   was_varied: Bool = false,
@@ -18,10 +20,10 @@ pub type Gate {
   pub readonly calm_for: Samples,
 }
 
-pub fn Gate.new(min_variation: F64, window: Samples) -> Gate {
+pub fn Gate.new(min_variation: F64, window: Samples, delay: Size) -> Gate {
   claim identical(result.min_variation, min_variation) and result.window == window
 
-  Gate { min_variation, window, calm_for: window }
+  Gate { min_variation, window, delay, calm_for: window }
 }
 
 // Notes that the user has asked for a move.
@@ -49,13 +51,19 @@ pub fn Gate.judge(edit self, command: F64) -> Verdict {
   is_disturbed = @calm_for < @window
   if is_disturbed { @calm_for += 1 }
   if @prompted_for > 0 { @prompted_for -= 1 }
-  if not is_varied { :too_little_variation } else if is_disturbed { :disturbed } else { :open }
+
+  // Until a move has arrived, the readings have nothing in them but noise.
+  if not (is_varied and spans(@arrived(), @min_variation)) { return :too_little_variation }
+  if is_disturbed { :disturbed } else { :open }
 }
 
-// No two of the recent commands are as far apart as the user's threshold.
+// The recent commands that have reached the process.
+pub fn Gate.arrived(self) -> [F64] { @recent[..max(0, @recent.size - @delay)] }
+
+// No two of those are as far apart as the user's threshold.
 pub spec fn Gate.is_quiet(self) -> Bool {
-  every a in @recent {
-    every b in @recent { a - b < @min_variation }
+  every a in @arrived() {
+    every b in @arrived() { a - b < @min_variation }
   }
 }
 

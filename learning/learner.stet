@@ -14,7 +14,7 @@ const default_memory_in_windows = 2.0
 // What a sample did for the model. Only the first of these changes it.
 pub type Learning =
   | learned
-  // The recent commands carry too little variation.
+  // The recent commands that have reached the process carry too little variation.
   | frozen
   // The start, a long gap in the readings or a change of load is being waited out.
   | waiting
@@ -42,7 +42,7 @@ pub fn Learner.new(guess: Model, time_constant: F64, min_variation: F64, memory:
   Learner {
     model: guess,
     fit: Fit(weights, first_variances(guess, min_variation / F64(window)), forgetting),
-    gate: Gate(min_variation, window),
+    gate: Gate(min_variation, window, guess.delay),
     evidence: Evidence(guess, time_constant),
   }
 }

@@ -61,7 +61,8 @@ test "the window is three time constants, the delay and a sample for each weight
   var learner = Learner(Model.lags(1.0, [20.0], delay: 5), 8.0, 1.0, none)
   for _ in 0..100 { _ = learner.observe(0.0, 0.0) }
   learner.prompt()
-  for _ in 1..24 + 5 + 2 { expect learner.observe(1.0, 0.0) == :learned }
+  for _ in 0..5 { expect learner.observe(1.0, 0.0) == :frozen }
+  for _ in 1..24 + 2 { expect learner.observe(1.0, 0.0) == :learned }
   expect learner.observe(1.0, 0.0) == :frozen
 }
 
