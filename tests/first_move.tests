@@ -1,4 +1,5 @@
 // The fit knows least during the first move, so that's when noise could mislead it most.
+import random
 import regulator { Model, Settings }
 import ./plant { Plant, settings_for }
 
@@ -17,4 +18,26 @@ test "the first few samples don't overturn a good second-order guess" {
   rig.noise = 0.0003
   rig.run(0.0)
   expect rig.departure() < 0.05
+}
+
+// The noise that makes a fixed controller's commands span this much.
+fn noise_for_jitter(jitter: F64, settings: Settings) -> F64 {
+  var rig = Plant(settings.guess, Settings { ..settings, redesign_interval: 100_000 })
+  rig.noise = 1e-6
+  rig.run(0.0, 300)
+  commands = rig.process.commands.sorted()
+  rig.noise * jitter / (commands[commands.size - 1] - commands[0])
+}
+
+test "a perfect guess keeps its response, if jitter is under a third of min_variation" {
+  var rng = random.new(1)
+  for seed in 0..300 {
+    lags = List.filled_by(1 + rng.below(3), _ => 2.0 + 18.0 * rng.float())
+    settings = settings_for(Model.lags(1.0, lags, delay: rng.below(40)))
+    var rig = Plant(settings.guess, settings)
+    rig.rng = random.new(seed)
+    rig.noise = noise_for_jitter(0.3 * settings.min_variation, settings)
+    rig.run(0.0)
+    for _ in 0..2 { expect rig.departure() < 0.05 }
+  }
 }
