@@ -30,6 +30,8 @@
 - A steady ramp in the commands counts as too little variation, unless it was asked for.
 - Commands that start to vary unasked are taken to answer a change of load, and learning waits for one
   window. It also waits that long after the first reading, so little is learned from a move at the start.
+- A guess of the second order or higher stands until the fit has had two time constants of samples to
+  learn from. Those are reported as `waiting`.
 - A gap in the readings of up to a quarter of a time constant is bridged by a straight line. After a
   longer one, learning waits for one window.
 - There's no redesign unless the model has learned since the last one. Missed samples count toward

@@ -11,12 +11,17 @@ const window_in_time_constants = 3.0
 // About two moves of the setpoint, so that a change in the process is caught up with in a few.
 const default_memory_in_windows = 2.0
 
+// A move has to go on for about this long before it tells one lag from another. Until then, noise
+// decides the weights of a model that has several.
+const warm_up_in_time_constants = 2.0
+
 // What a sample did for the model. Only the first of these changes it.
 pub type Learning =
   | learned
   // The recent commands that have reached the process carry too little variation.
   | frozen
-  // The start, a long gap in the readings or a change of load is being waited out.
+  // The start, a long gap in the readings or a change of load is being waited out, or the fit has
+  // had too few samples to replace the guess.
   | waiting
   // The sample's numbers were too large or too small for the fit.
   | overflowed
@@ -26,6 +31,8 @@ pub type Learner {
   pub readonly fit: Fit,
   pub readonly gate: Gate,
   evidence: Evidence,
+  // How many more samples the fit needs before it replaces the guess.
+  warm_up: F64,
 }
   claim @fit.weights.size == @model.order() + @model.command_weights.size
   claim @evidence.causes().size == @fit.weights.size
@@ -44,6 +51,7 @@ pub fn Learner.new(guess: Model, time_constant: F64, min_variation: F64, memory:
     fit: Fit(weights, first_variances(guess, min_variation / F64(window)), forgetting),
     gate: Gate(min_variation, window, guess.delay),
     evidence: Evidence(guess, time_constant),
+    warm_up: if guess.order() > 1 { warm_up_in_time_constants * time_constant } else { 0.0 },
   }
 }
 
@@ -61,7 +69,10 @@ pub fn Learner.prompt(edit self) { @gate.prompt() }
 // Takes the command that the process has had since the last sample, and the reading that followed.
 pub fn Learner.observe(edit self, command: F64, reading: F64) -> Learning {
   claim if @gate.is_quiet() { result == :frozen }
-  claim result == :learned or (identical(@model, old @model) and identical(@fit, old @fit))
+  claim result == :learned or identical(@model, old @model)
+  claim result == :learned
+    or identical(@fit, old @fit)
+    or (result == :waiting and old @warm_up > 0.0)
 
   if not @evidence.is_continuous { @gate.disturb() }
   verdict = @gate.judge(command)
@@ -88,6 +99,10 @@ fn Learner.trust(self) -> F64 {
 
 fn Learner.refit(edit self) -> Learning {
   @fit = @fit.refined(@evidence.causes(), @evidence.effect()) else return :overflowed
+  if @warm_up > 0.0 {
+    @warm_up -= 1.0
+    return :waiting
+  }
 
   order = @model.order()
   @model.reading_weights = copy @fit.weights[..order]

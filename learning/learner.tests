@@ -77,3 +77,16 @@ test "trust is 0 while the equation reaches back to a disturbance, and then ease
   expect trusts[..2] == [0.0, 0.0] and trusts[2] > 0.0 and trusts.is_sorted()
   expect trusts[13] == 0.25 and trusts[25..].all(trust => trust == 1.0)
 }
+
+test "a guess of a higher order stands until the fit has had two time constants of samples" {
+  (order, wait) = each((1, 0), (2, 16), (3, 16))
+  guess = Model.lags(1.0, List.filled(order, 20.0))
+  var learner = Learner(guess, 8.0, 1.0, none)
+  for _ in 0..100 { _ = learner.observe(0.0, 0.0) }
+  learner.prompt()
+  for _ in 0..wait {
+    expect learner.observe(1.0, 0.0) == :waiting and learner.model == guess
+  }
+
+  expect learner.observe(1.0, 0.0) == :learned and learner.model != guess
+}

@@ -38,6 +38,9 @@ test "a perfect guess keeps its response, if jitter is under a third of min_vari
     rig.rng = random.new(seed)
     rig.noise = noise_for_jitter(0.3 * settings.min_variation, settings)
     rig.run(0.0)
-    for _ in 0..2 { expect rig.departure() < 0.05 }
+
+    // The first move's redesigns come from a fit of only part of a move.
+    expect rig.departure() < 0.1
+    expect rig.departure() < 0.03
   }
 }
