@@ -57,6 +57,12 @@ test "a loop that would be close to unstable is rejected" {
   expect design(Model { ..runaway, delay: 0 }, usual) succeeds
 }
 
+test "a loop that's fragile only in a narrow band is rejected" {
+  // This rings at about 1 radian a sample, and the ringing grows by 2% in each.
+  ringing = Model { reading_weights: [1.0, -1.04], command_weights: [1.0] }
+  expect design(ringing, Requirements { ..usual, pole: 0.999 }) fails :fragile(_)
+}
+
 test "a design that rounding would spoil is rejected" {
   runaway = Model { reading_weights: [1.1], command_weights: [0.1], delay: 500 }
   expect design(runaway, Requirements { ..usual, max_sensitivity: F64.infinity() }) fails :imprecise
