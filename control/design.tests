@@ -144,6 +144,35 @@ test "the sensitivity is within 0.5% of what a much finer search finds" {
   expect controller.sensitivity.is_near(peak, 0.005 * peak)
 }
 
+test "no frequency is amplified by more than the sensitivity, whatever the ringing and the delay" {
+  var rng = random.new(1), accepted = 0
+  for _ in 0..100 {
+    (radius, angle) = (0.99 + 0.03 * rng.float(), pi * rng.float())
+    time_constant = 10_000.0.pow(rng.float())
+    model = Model {
+      reading_weights: [2.0 * radius * angle.cos(), -radius * radius],
+      command_weights: [1.0],
+      delay: rng.below(1 << rng.below(9)),
+    }
+
+    controller = design(model, lenient(model, (-1.0 / time_constant).exp())) catch _ { continue }
+    open = multiply(multiply(model.denominator(), [1.0, -1.0]), controller.r)
+    closed = loop_of(controller)
+
+    // A narrow peak can only be near where the model rings, which the design isn't told.
+    frequencies = List.filled_by(1000, index => pi * F64(index + 1) / 1000.0)
+      + List.filled_by(200, index => angle + F64(index - 100) / (20.0 * time_constant))
+    for frequency in frequencies {
+      ratio = amplification(open, frequency) / amplification(closed, frequency)
+      expect ratio <= 1.005 * controller.sensitivity
+    }
+
+    accepted += 1
+  }
+
+  expect accepted > 70
+}
+
 // A NaN has to reach the check on the sensitivity, which it fails.
 expect peak_ratio([F64.nan()], [1.0], 0.01).is_nan()
 
