@@ -1,15 +1,12 @@
 // Designs a controller for a model by pole placement, or says why it won't.
-import math { pi }
 import ../numeric/diophantine
-import ../numeric/polynomial { magnitude_at, multiply }
+import ../numeric/frequency { peak_of_one_minus }
+import ../numeric/polynomial { multiply }
 import ./model { Model }
 import ./plausibility { Implausibility, PlausibleStep }
 
 // With this as a factor of R, a steady load leaves no lasting error.
 const integrator: List<F64> = [1.0, -1.0]
-
-// How many frequencies are tried in the search for the loop's peak sensitivity.
-const frequency_count = 200
 
 // The fraction of the chosen polynomial's steady value that rounding may change it by.
 const placement_tolerance = 0.01
@@ -32,7 +29,7 @@ pub type Controller {
   pub readonly model: Model,
   // The condition number of its design equation.
   pub readonly condition: F64,
-  // The most that its loop amplifies a disturbance, at any frequency tried.
+  // The most that its loop amplifies a disturbance, at any frequency.
   pub readonly sensitivity: F64,
 }
   claim @r.size == @model.delay + @model.command_weights.size
@@ -74,7 +71,7 @@ pub spec fn is_for_pole(controller: Controller, pole: F64) -> Bool {
     and identical(controller.r, draft.r)
     and identical(controller.s, draft.s)
     and identical(controller.condition, draft.condition)
-    and identical(controller.sensitivity, draft.sensitivity(pole))
+    and identical(controller.sensitivity, draft.sensitivity())
     and is_within_one_percent(draft)
 }
 
@@ -89,7 +86,7 @@ pub spec fn Requirements.is_true_reason(self, why: Rejection, model: Model) -> B
     }
     :imprecise => draft_for(model, @pole) is some(draft) and not is_within_one_percent(draft)
     :fragile(told) => draft_for(model, @pole) is some(draft)
-      and identical(told, draft.sensitivity(@pole))
+      and identical(told, draft.sensitivity())
       and not (told <= @max_sensitivity)
   }
 }
@@ -110,7 +107,7 @@ pub fn design(model: Model, needs: Requirements) -> Controller fails Rejection {
   condition = draft.condition
   if not (condition <= needs.max_condition) { fail :nearly_singular(condition) }
   if not (draft.misplacement() < placement_tolerance * draft.chosen.sum()) { fail :imprecise }
-  sensitivity = draft.sensitivity(needs.pole)
+  sensitivity = draft.sensitivity()
   if not (sensitivity <= needs.max_sensitivity) { fail :fragile(sensitivity) }
 
   // T cancels the poles that came from the model, so a setpoint meets only the chosen one.
@@ -125,11 +122,12 @@ type Draft {
   condition: F64,
   // Has the model's own poles, pulled in.
   observer: List<F64>,
-  // These have the poles that the loop should have, those that it has with the feedback cut, and
-  // those that it really has.
+  // These have the poles that the loop should have, and those that it really has.
   chosen: List<F64>,
-  open: List<F64>,
   placed: List<F64>,
+  // The feedback times the command weights, which reaches the reading after the model's delay.
+  answer: List<F64>,
+  delay: Size,
 }
 
 // Gives the loop one pole at the chosen place, and the model's own poles, pulled in until none is
@@ -148,24 +146,13 @@ fn draft_for(model: Model, pole: F64) -> Draft? {
   solution = try diophantine.solve(a, model.command_weights, model.delay + 1, chosen)
   diophantine.Solution { x: r, y: s, condition } = take solution
 
-  open = multiply(a, r)
-  placed = polynomial.add(open, multiply(model.numerator(), s))
-  Draft { r, s, condition, observer, chosen, open, placed }
+  placed = polynomial.add(multiply(a, r), multiply(model.numerator(), s))
+  answer = multiply(model.command_weights, s)
+  Draft { r, s, condition, observer, chosen, placed, answer, delay: model.delay }
 }
 
 // How far rounding has moved the loop from the chosen one.
 fn Draft.misplacement(self) -> F64 { polynomial.norm(polynomial.subtract(@placed, @chosen)) }
 
-fn Draft.sensitivity(self, pole: F64) -> F64 { peak_ratio(@open, @placed, (1.0 - pole) / 10.0) }
-
-// The largest ratio of two polynomials' magnitudes, from `lowest_frequency` up to pi, which is the
-// highest that samples can show.
-fn peak_ratio(numerator: [F64], denominator: [F64], lowest_frequency: F64) -> F64 {
-  var peak = 0.0
-  for index in 0..frequency_count {
-    frequency = pi * (lowest_frequency / pi).pow(F64(index) / F64(frequency_count - 1))
-    peak = max(peak, magnitude_at(numerator, frequency) / magnitude_at(denominator, frequency))
-  }
-
-  peak
-}
+// A disturbance shows in the reading, less the share of it that the loop answers.
+fn Draft.sensitivity(self) -> F64 { peak_of_one_minus(@answer, @chosen, @delay + 1) }

@@ -103,14 +103,3 @@ pub fn pull_poles_within(polynomial: [F64], radius: F64) -> List<F64> {
 
   scale_poles(polynomial, enough)
 }
-
-// How much the polynomial amplifies a sine wave of this many radians per sample.
-pub fn magnitude_at(polynomial: [F64], frequency: F64) -> F64 {
-  (cosine, sine) = (frequency.cos(), frequency.sin())
-  var real = 0.0, imaginary = 0.0
-  for each in reverse polynomial {
-    (real, imaginary) = (real * cosine - imaginary * sine + each, real * sine + imaginary * cosine)
-  }
-
-  real.hypot(imaginary)
-}

@@ -1,4 +1,3 @@
-import math { pi }
 import ../helpers { are_near }
 
 expect add([1.0, 2.0], [3.0]) == [4.0, 2.0]
@@ -10,8 +9,6 @@ expect norm([1.0, -2.0]) == 3.0
 expect with_poles([0.5, 0.25]) == [1.0, -0.75, 0.125]
 expect pole_of(10.0).powi(10).is_near(0.36788, 1e-5)
 expect pole_of(longest_time_constant) == 1.0
-expect magnitude_at([3.0, 4.0], pi / 2.0).is_near(5.0, 1e-12)
-expect magnitude_at([1.0, 2.0, 4.0], pi).is_near(3.0, 1e-12)
 
 test is_stable {
   [1.0]                 => true
