@@ -88,6 +88,11 @@ fn loop_of(controller: Controller) -> List<F64> {
   )
 }
 
+test "a design is rejected if rounding has already spoiled the chosen polynomial" {
+  model = Model.lags(1.0, [11750.0, 10009.0, 15712.0, 9413.0])
+  expect design(model, lenient(model, (-1.0 / 9033.0).exp())) fails :imprecise
+}
+
 test "rounding may move the loop by up to 1% of its steady value" {
   // The longer a runaway process's delay, the larger the numbers that have to cancel. Its pole is
   // pulled in to 0.8, so the loop should be (1 - 0.8q)^2, whose steady value is 0.04.
