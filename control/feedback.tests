@@ -10,10 +10,10 @@ const time_constant = 8.0
 // A process under a controller that was designed from its true model.
 type Rig { process: Process, controller: Controller, feedback: Feedback }
 
-fn Rig.new(truth: Model, limit: F64 = 1e6) -> Rig {
-  moves = if truth.drive() > 0.0 { Range(1e-9, 1e9) } else { Range(-1e9, -1e-9) }
+fn Rig.new(truth: Model, limit: F64 = 1e6, chosen: F64 = time_constant) -> Rig {
+  moves = if truth.drive() > 0.0 { Range(1e-30, 1e9) } else { Range(-1e9, -1e-30) }
   needs = Requirements {
-    pole: pole_of(time_constant),
+    pole: pole_of(chosen),
     plausible_step: PlausibleStep { after: 20, moves },
     max_condition: 1e9,
     max_sensitivity: 1e3,
@@ -58,6 +58,24 @@ test "any model that's accepted gets the chosen response" {
   }
 
   expect accepted > 250
+}
+
+test "however often a process is sampled, it gets the chosen response or a rejection" {
+  var rng = random.new(1)
+  for _ in 0..150 {
+    chosen = 30.0 * 300.0.pow(rng.float())
+    truth =
+      Model.lags(1.0, List.filled_by(1 + rng.below(4), _ => chosen * (0.5 + 2.0 * rng.float())))
+    var rig = Rig(truth, chosen: chosen) catch _ {
+      expect chosen > if truth.order() == 4 { 250.0 } else { 1000.0 }
+      expect truth.order() >= 3
+      continue
+    }
+
+    samples = (8.0 * chosen).to_int_clamped(0, 100_000)
+    rig.run(1.0, samples)
+    expect are_near(rig.process.readings, chosen_response(truth, chosen, samples), 0.01)
+  }
 }
 
 test "the error from a load dies away at the chosen rate" {
