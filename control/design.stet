@@ -151,8 +151,12 @@ fn draft_for(model: Model, pole: F64) -> Draft? {
   Draft { r, s, condition, observer, chosen, placed, answer, delay: model.delay }
 }
 
-// How far rounding has moved the loop from the chosen one.
-fn Draft.misplacement(self) -> F64 { polynomial.norm(polynomial.subtract(@placed, @chosen)) }
+// How far rounding may have moved the loop from the chosen one. The chosen polynomial is rounded
+// too, which no comparison with it can show.
+fn Draft.misplacement(self) -> F64 {
+  unseen = polynomial.norm(@chosen) * F64.epsilon() / 2.0
+  polynomial.norm(polynomial.subtract(@placed, @chosen)) + unseen
+}
 
 // A disturbance shows in the reading, less the share of it that the loop answers.
 fn Draft.sensitivity(self) -> F64 { peak_of_one_minus(@answer, @chosen, @delay + 1) }
