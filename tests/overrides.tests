@@ -1,3 +1,4 @@
+import regulator { Regulator }
 import ../helpers { Kind }
 import ./plant { Plant, settings_for, settling, with_gain }
 
@@ -42,4 +43,11 @@ test "an actuator that rounds its commands doesn't hide a change of load" {
   }
 
   expect rig.regulator.model().drive().is_near(truth.drive(), 0.005)
+}
+
+test "it takes over without a jump from manual control that came before the first reading" {
+  var running = Regulator(settings_for(Kind.slow.model()), 0.0)
+  running.override(10.0)
+  for _ in 0..1000 { expect running.step(10.0, F64.nan()) fails }
+  expect running.step(10.0, 10.0).command == 10.0
 }
