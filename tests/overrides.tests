@@ -51,3 +51,21 @@ test "it takes over without a jump from manual control that came before the firs
   for _ in 0..1000 { expect running.step(10.0, F64.nan()) fails }
   expect running.step(10.0, 10.0).command == 10.0
 }
+
+// Each event is an override, or with none, a missed sample.
+test "until the first reading, only the latest command matters" (kind: Kind, events: List<i8?>) {
+  settings = settings_for(kind.model())
+  var running = Regulator(settings, 3.0)
+  for event in events {
+    if event is some(command) {
+      running.override(F64(command) / 10.0)
+    } else {
+      expect running.step(1.0, F64.nan()) fails
+    }
+  }
+
+  var fresh = Regulator(settings, running.command())
+  for reading in [0.9, 0.95, 1.1] {
+    expect running.step(1.0, reading).command == fresh.step(1.0, reading).command
+  }
+}
