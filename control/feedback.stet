@@ -91,6 +91,7 @@ fn Feedback.rest_at(edit self, reading: F64) {
   @targets.rest_at(reading)
   @readings.rest_at(reading)
   @commands.rest_at(@command)
+  @wanted = @command
 }
 
 fn Feedback.change_in_command(self, controller: Controller) -> F64 {
