@@ -71,3 +71,15 @@ test "learning carries on after a short gap, and waits for one window after a lo
     expect rig.outputs[0].learning == if sample < wait { idle } else { :learned }
   }
 }
+
+test "one lost reading in a move doesn't slam the command the other way" {
+  truth = Model.lags(1.0, [30.0, 20.0])
+  var rig = Plant(truth, settings_for(truth))
+  rig.run(0.0)
+  rig.run(5.0, 12)
+  rig.loss = 1.0
+  rig.run(5.0, 1)
+  rig.loss = 0.0
+  rig.run(5.0)
+  for output in rig.outputs { expect output.command > 0.0 }
+}
