@@ -1,5 +1,5 @@
 // What a failed step does: time passes for every part of the regulator, and the command is held.
-import regulator { Learning, Model, Settings }
+import regulator { Learning, Model, Regulator, Settings }
 import ../helpers { Kind }
 import ./plant { Plant, settings_for }
 
@@ -82,4 +82,45 @@ test "one lost reading in a move doesn't slam the command the other way" {
   rig.loss = 0.0
   rig.run(5.0)
   for output in rig.outputs { expect output.command > 0.0 }
+}
+
+type Gap = Int where 1 <= it <= 24
+
+test "losing samples of a steady movement only holds the command" (
+  kind: Kind,
+  gap: Gap,
+  setpoint_slope: i8,
+  reading_slope: i8,
+) {
+  var running = Regulator(Settings { ..settings_for(kind.model()), redesign_interval: 1000 }, 0.0)
+  var twin = copy running
+  (bad_setpoint, bad_reading) = each(bad_samples)
+  for sample in 0..40 {
+    setpoint = F64(sample * setpoint_slope) / 1000.0
+    reading = F64(sample * reading_slope) / 1000.0
+    command = twin.step(setpoint, reading).command
+    if 5 <= sample < 5 + gap {
+      expect running.step(bad_setpoint, bad_reading) fails
+      twin.override(running.command())
+    } else {
+      expect running.step(setpoint, reading).command.is_near(command, 1e-9)
+    }
+
+    if sample == 6 {
+      running.override(1.0)
+      twin.override(1.0)
+    }
+  }
+}
+
+test "a process that's at its setpoint after a long outage is left alone" (
+  kind: Kind,
+  before: List<(i8, i8)>,
+  level: i8,
+) {
+  var running = Regulator(settings_for(kind.model()), 0.0)
+  for (setpoint, reading) in before { _ = running.step(F64(setpoint), F64(reading)) }
+  running.override(5.0)
+  for _ in 0..40 { expect running.step(0.0, F64.nan()) fails }
+  for _ in 0..10 { expect running.step(F64(level), F64(level)).command == 5.0 }
 }
