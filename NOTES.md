@@ -32,8 +32,10 @@
   window. It also waits that long after the first reading, so little is learned from a move at the start.
 - A guess of the second order or higher stands until the fit has had two time constants of samples to
   learn from. Those are reported as `waiting`.
-- A gap in the readings of up to a quarter of a time constant is bridged by a straight line. After a
-  longer one, learning waits for one window.
+- For learning, a gap in the readings of up to a quarter of a time constant is bridged by a straight
+  line. After a longer one, learning waits for one window.
+- For control, the readings and setpoints in a gap are bridged by a straight line. After a gap of more
+  than about a window, they're taken to have been level at their new values.
 - There's no redesign unless the model has learned since the last one. Missed samples count toward
   the spacing.
 - An accepted controller takes over at the next sample. At rest, that doesn't move the command.

@@ -162,7 +162,7 @@ pub fn Regulator.step(edit self, setpoint: F64, reading: F64) -> Output fails St
 // Moves the feedback on by one sample, even if it fails.
 fn Regulator.respond(edit self, sample: Sample) fails StepError {
   if @objection(sample) is some(error) {
-    @feedback.coast(@tuner.controller)
+    @feedback.miss()
     fail error
   }
 

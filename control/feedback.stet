@@ -5,6 +5,9 @@ import ../numeric/signals { History, Smoother }
 import ./design { Controller }
 import ./model { Model }
 
+// With the delay, a process under a held command has about settled after this long.
+const longest_gap_in_time_constants = 3.0
+
 pub data Sample { setpoint: F64, reading: F64 }
 
 pub type Feedback {
@@ -12,6 +15,9 @@ pub type Feedback {
   // The command that the actuator has now.
   pub readonly command: F64,
   pub readonly last_sample: Sample? = none,
+  // The commands of the samples that have been missed since then, oldest first. Of a gap that's
+  // over the longest, it has just enough of the latest ones to show that.
+  missed: List<F64> = [],
   // What the controller last asked for, which the actuator may not have been given.
   wanted: F64,
   pub readonly pole: F64,
@@ -52,16 +58,18 @@ pub fn Feedback.new(controller: Controller, pole: F64, limits: Range, command: F
 pub fn Feedback.respond(edit self, controller: Controller, sample: Sample) -> Bool {
   proved require @suits(controller.model)
 
-  is_finite = @advance(controller, sample)
+  @catch_up(controller, sample)
+  @last_sample = sample
+  is_finite = @advance(controller, sample, @command)
   if is_finite { @command = @wanted.clamp(@limits.low, @limits.high) }
   is_finite
 }
 
 // Moves on by one sample that had no reading, and holds the command.
-pub fn Feedback.coast(edit self, controller: Controller) {
-  proved require @suits(controller.model)
-
-  if @last_sample is some(sample) { _ = @advance(controller, sample) }
+pub fn Feedback.miss(edit self) {
+  if @last_sample is none { return }
+  if @is_gap_long() { _ = @missed.remove(0) }
+  @missed.push(@command)
 }
 
 pub fn Feedback.override(edit self, command: F64) {
@@ -70,28 +78,58 @@ pub fn Feedback.override(edit self, command: F64) {
   @command = command
 }
 
-fn Feedback.advance(edit self, controller: Controller, sample: Sample) -> Bool {
+fn Feedback.is_gap_long(self) -> Bool {
+  past_delay = @missed.size - @commands.size()
+  past_delay > 0 and F64(past_delay) * (1.0 - @pole) > longest_gap_in_time_constants
+}
+
+// Runs through the samples that were missed, as if they had led up to this one in a straight line.
+// Otherwise a gap's whole movement would look like one jump, and the command would get a kick.
+// After a long gap the line is level, since the last sample says little about the present.
+fn Feedback.catch_up(edit self, controller: Controller, sample: Sample) {
   proved require @suits(controller.model)
 
-  if @last_sample is none { @rest_at(sample.reading) }
-  @last_sample = sample
+  var start = sample
+  if @last_sample is some(last) and not @is_gap_long() {
+    start = last
+  } else {
+    @rest_at(sample.reading, @missed.first() else @command)
+  }
+
+  commands = replace(edit @missed, [])
+  for index, applied in commands {
+    _ = @advance(controller, start.toward(sample, F64(index + 1) / F64(commands.size + 1)), applied)
+  }
+}
+
+fn Sample.toward(self, end: Sample, share: F64) -> Sample {
+  Sample {
+    setpoint: @setpoint + share * (end.setpoint - @setpoint),
+    reading: @reading + share * (end.reading - @reading),
+  }
+}
+
+// `applied` is the command that the actuator had up to this sample.
+fn Feedback.advance(edit self, controller: Controller, sample: Sample, applied: F64) -> Bool {
+  proved require @suits(controller.model)
+
   @targets.push(@setpoint_smoother.smooth(sample.setpoint))
   @readings.push(sample.reading)
-  @commands.push(@command)
+  @commands.push(applied)
 
   // What the actuator wasn't given fades at the chosen rate, so that it can't wind up.
-  shortfall = @pole * (@wanted - @command)
-  wanted = @command + @change_in_command(controller) + shortfall
-  @wanted = if wanted.is_finite() { wanted } else { @command }
+  shortfall = @pole * (@wanted - applied)
+  wanted = applied + @change_in_command(controller) + shortfall
+  @wanted = if wanted.is_finite() { wanted } else { applied }
   wanted.is_finite()
 }
 
-fn Feedback.rest_at(edit self, reading: F64) {
+fn Feedback.rest_at(edit self, reading: F64, command: F64) {
   @setpoint_smoother.rest_at(reading)
   @targets.rest_at(reading)
   @readings.rest_at(reading)
-  @commands.rest_at(@command)
-  @wanted = @command
+  @commands.rest_at(command)
+  @wanted = command
 }
 
 fn Feedback.change_in_command(self, controller: Controller) -> F64 {

@@ -6,28 +6,6 @@ import ./plant { Plant, settings_for }
 // These fail by a bad reading, by a bad setpoint and by both.
 const bad_samples = [(1.0, F64.nan()), (1.0, 1000.5), (-1000.5, 0.3), (F64.nan(), F64.infinity())]
 
-test "a missed sample is like a repeat of the last one, with the command held" {
-  truth = each(Kind.all).model()
-  var rig = Plant(truth, Settings { ..settings_for(truth), redesign_interval: 100_000 })
-  rig.run(0.0)
-  rig.run(1.0, 3)
-  last_reading = rig.process.reading()
-  rig.run(1.0, 1)
-
-  (setpoint, reading) = each(bad_samples)
-  held = rig.regulator.command()
-  var twin = copy rig.regulator
-  for _ in 0..each(1, 5) {
-    expect rig.regulator.step(setpoint, reading) fails
-    _ = twin.step(1.0, last_reading)
-    twin.override(held)
-  }
-
-  for next in [0.2, 0.4, 0.5] {
-    expect rig.regulator.step(1.0, next).command == twin.step(1.0, next).command
-  }
-}
-
 test "readings that are lost while a move is on its way don't make it overshoot" {
   truth = Model.lags(1.0, [20.0], delay: 12)
   var rig = Plant(truth, Settings { ..settings_for(truth), redesign_interval: 100_000 })
