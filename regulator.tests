@@ -102,6 +102,13 @@ test "an overflow is reported, and the command is held" {
   expect regulator.command() == 40.0
 }
 
+test "the step after an overflow goes ahead as usual" {
+  var regulator = Regulator(Settings { ..oven(), readings: Range(0.0, F64.max_value()) }, 40.0)
+  _ = regulator.step(100.0, 100.0)
+  expect regulator.step(100.0, each(7.7e307, F64.max_value())) fails :overflow
+  for _ in 0..1000 { expect regulator.step(100.0, 100.0).command == 40.0 }
+}
+
 test "an override has to be in the actuator's range" {
   var regulator = Regulator(oven(), 40.0)
   regulator.override(100.0)
