@@ -130,17 +130,18 @@ spec fn are_within(commands: [F64], distance: F64) -> Bool {
   }
 }
 
-// Two steps that are refused leave the regulator in just the same state, whatever their numbers
-// were. So a bad reading or setpoint can't affect any later command or model either.
-pub fn bad_inputs_leave_no_trace(
+// Two steps that fail leave the regulator in just the same state, whatever their numbers were. So a
+// reading or setpoint that's bad, or that overflows, can't affect any later command or model
+// either.
+pub fn failed_steps_leave_no_trace(
   running: Regulator,
   one: Sample,
   other: Sample,
 ) -> ProofOnly<Bool> {
-  claim if running.refuses(one) and running.refuses(other) { result }
+  claim result
 
-  var first = copy running, second = copy running
-  _ = first.step(one.setpoint, one.reading) catch _ {}
-  _ = second.step(other.setpoint, other.reading) catch _ {}
-  proof_only(identical(first, second))
+  var first = copy running, second = copy running, failures = 0
+  _ = first.step(one.setpoint, one.reading) catch _ { failures += 1 }
+  _ = second.step(other.setpoint, other.reading) catch _ { failures += 1 }
+  proof_only(if failures == 2 { identical(first, second) })
 }

@@ -232,11 +232,6 @@ internal spec fn Regulator.follows(self, settings: Settings) -> Bool {
 
 internal spec fn Regulator.samples_since_design(self) -> Int { @tuner.elapsed }
 
-internal spec fn Regulator.refuses(self, sample: Sample) -> Bool {
-  not (@readings.low <= sample.reading <= @readings.high)
-    or not (@readings.low <= sample.setpoint <= @readings.high)
-}
-
 internal spec fn Regulator.recent_commands(self) -> [F64] { @learner.gate.recent }
 
 internal spec fn Regulator.has_learned_since_design(self) -> Bool { @tuner.is_stale }
