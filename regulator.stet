@@ -141,7 +141,7 @@ pub fn Regulator.step(edit self, setpoint: F64, reading: F64) -> Output fails St
   claim if fails { identical(@command(), (old self).command()) }
 
   // A new setpoint asks for a move, for one window that starts with this sample.
-  claim if is_good_reading and is_good_setpoint and is_new_setpoint {
+  claim if succeeds and is_new_setpoint {
     @learner.gate.prompted_for == max(0, @learner.gate.window - 1)
   } else {
     @learner.gate.prompted_for == max(0, old @learner.gate.prompted_for - 1)
@@ -149,6 +149,7 @@ pub fn Regulator.step(edit self, setpoint: F64, reading: F64) -> Output fails St
 
   applied = @feedback.command
   @respond(Sample { setpoint, reading }) catch error {
+    @feedback.miss()
     @learner.miss(applied)
     @tuner.miss()
     fail error
@@ -159,21 +160,14 @@ pub fn Regulator.step(edit self, setpoint: F64, reading: F64) -> Output fails St
   Output { command: @feedback.command, model: @learner.model, learning, redesign }
 }
 
-// Moves the feedback on by one sample, even if it fails.
+// Works out the next command, or fails and changes nothing.
 fn Regulator.respond(edit self, sample: Sample) fails StepError {
-  if @objection(sample) is some(error) {
-    @feedback.miss()
-    fail error
-  }
+  if not @readings.has(sample.reading) { fail :bad_reading(sample.reading) }
+  if not @readings.has(sample.setpoint) { fail :bad_setpoint(sample.setpoint) }
 
-  if @feedback.last_sample?.setpoint != sample.setpoint { @learner.prompt() }
+  is_new_setpoint = @feedback.last_sample?.setpoint != sample.setpoint
   if not @feedback.respond(@tuner.controller, sample) { fail :overflow }
-}
-
-fn Regulator.objection(self, sample: Sample) -> StepError? {
-  if not @readings.has(sample.reading) { return :bad_reading(sample.reading) }
-  if not @readings.has(sample.setpoint) { return :bad_setpoint(sample.setpoint) }
-  none
+  if is_new_setpoint { @learner.prompt() }
 }
 
 // Says that the actuator was given this command, and not the one from the last step, as under

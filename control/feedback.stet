@@ -53,16 +53,22 @@ pub fn Feedback.new(controller: Controller, pole: F64, limits: Range, command: F
   }
 }
 
-// Moves on by one sample and updates the command. If the arithmetic overflows, it holds the
-// command and returns false.
+// Moves on by one sample and updates the command. If the arithmetic overflows, it changes nothing
+// and returns false.
 pub fn Feedback.respond(edit self, controller: Controller, sample: Sample) -> Bool {
   proved require @suits(controller.model)
+  claim result or identical(self, old self)
+  claim identical(@limits, old @limits) and identical(@pole, old @pole)
 
-  @catch_up(controller, sample)
-  @last_sample = sample
-  is_finite = @advance(controller, sample, @command)
-  if is_finite { @command = @wanted.clamp(@limits.low, @limits.high) }
-  is_finite
+  var next = copy self
+  next.catch_up(controller, sample)
+  next.advance(controller, sample, @command)
+  if not next.wanted.is_finite() { return false }
+
+  next.last_sample = sample
+  next.command = next.wanted.clamp(@limits.low, @limits.high)
+  self = next
+  true
 }
 
 // Moves on by one sample that had no reading, and holds the command.
@@ -98,7 +104,7 @@ fn Feedback.catch_up(edit self, controller: Controller, sample: Sample) {
 
   commands = replace(edit @missed, [])
   for index, applied in commands {
-    _ = @advance(controller, start.toward(sample, F64(index + 1) / F64(commands.size + 1)), applied)
+    @advance(controller, start.toward(sample, F64(index + 1) / F64(commands.size + 1)), applied)
   }
 }
 
@@ -110,7 +116,7 @@ fn Sample.toward(self, end: Sample, share: F64) -> Sample {
 }
 
 // `applied` is the command that the actuator had up to this sample.
-fn Feedback.advance(edit self, controller: Controller, sample: Sample, applied: F64) -> Bool {
+fn Feedback.advance(edit self, controller: Controller, sample: Sample, applied: F64) {
   proved require @suits(controller.model)
 
   @targets.push(@setpoint_smoother.smooth(sample.setpoint))
@@ -119,9 +125,7 @@ fn Feedback.advance(edit self, controller: Controller, sample: Sample, applied: 
 
   // What the actuator wasn't given fades at the chosen rate, so that it can't wind up.
   shortfall = @pole * (@wanted - applied)
-  wanted = applied + @change_in_command(controller) + shortfall
-  @wanted = if wanted.is_finite() { wanted } else { applied }
-  wanted.is_finite()
+  @wanted = applied + @change_in_command(controller) + shortfall
 }
 
 fn Feedback.rest_at(edit self, reading: F64, command: F64) {

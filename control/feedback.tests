@@ -120,7 +120,7 @@ test "an overflow holds the command, and passes" {
   expect not rig.feedback.respond(rig.controller, Sample { setpoint: 1e308, reading: 0.0 })
   expect rig.feedback.command == 0.0
 
-  expect not rig.feedback.respond(rig.controller, Sample { setpoint: 0.0, reading: 0.0 })
+  expect rig.feedback.respond(rig.controller, Sample { setpoint: 0.0, reading: 0.0 })
   rig.run(1.0, 200)
   expect rig.process.reading().is_near(1.0, 1e-6)
 }
