@@ -1,4 +1,4 @@
-import regulator { Regulator }
+import regulator { Model, Regulator }
 import ../helpers { Kind }
 import ./plant { Plant, settings_for, settling, with_gain }
 
@@ -68,4 +68,26 @@ test "until the first reading, only the latest command matters" (kind: Kind, eve
   for reading in [0.9, 0.95, 1.1] {
     expect running.step(1.0, reading).command == fresh.step(1.0, reading).command
   }
+}
+
+// Changes the load at a steady setpoint, with an actuator that moves by at most `rate` in a sample.
+fn after_loads(truth: Model, rate: F64, loads: [F64]) -> Plant {
+  var rig = Plant(truth, settings_for(truth)), position = 0.0
+  rig.cycle(3)
+  for load in loads {
+    rig.process.load = load
+    for _ in 0..2 {
+      run_through(edit rig, 0.0, command => {
+        position = command.clamp(position - rate, position + rate)
+        position
+      })
+    }
+  }
+
+  rig
+}
+
+test "a rate limit doesn't hide a change of load" {
+  var rig = after_loads(Kind.quick.model(), 0.2, [3.0])
+  expect rig.departure() < 0.03
 }
