@@ -91,3 +91,8 @@ test "a rate limit doesn't hide a change of load" {
   var rig = after_loads(Kind.quick.model(), 0.2, [3.0])
   expect rig.departure() < 0.03
 }
+
+test "changes of load don't spoil any fit, whatever the rate limit" {
+  var rig = after_loads(each(Kind.all).model(), each(0.2, 0.5, 2.0), [1.0, -2.0, 3.0, 0.5])
+  expect rig.departure() < 0.03
+}
