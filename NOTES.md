@@ -26,7 +26,8 @@
 - Variation is judged over a window of three time constants, rounded up, plus the delay, plus the
   number of weights. A move doesn't count until it has come through the delay.
 - A move is "asked for" for one window after the setpoint changes at all, or after an override that
-  changes the command by at least half of `min_variation`.
+  changes the command by at least half of `min_variation`. An override doesn't ask if it's strictly
+  between the last sample's command and the one that it replaces, as under a rate limit.
 - A steady ramp in the commands counts as too little variation, unless it was asked for.
 - Commands that start to vary unasked are taken to answer a change of load, and learning waits for one
   window. It also waits that long after the first reading, so little is learned from a move at the start.

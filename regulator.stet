@@ -174,16 +174,22 @@ fn Regulator.respond(edit self, sample: Sample) fails StepError {
 // manual control or a rate limit. Keep calling `step` too. The regulator then goes on learning,
 // and takes over smoothly when the overrides stop.
 pub fn Regulator.override(edit self, command: F64) fails BadCommand {
+  spec given = (old self).command()
+  spec goes_partway = (old self).recent_commands().last() is some(had)
+    and (had < command < given or given < command < had)
+
   claim fails == not (@feedback.limits.low <= command <= @feedback.limits.high)
-  claim identical(@command(), if succeeds { command } else { (old self).command() })
+  claim identical(@command(), if succeeds { command } else { given })
   claim identical(@controller(), (old self).controller())
     and identical(@model(), (old self).model())
     and identical(@rejection(), (old self).rejection())
   claim identical(@learner.gate.recent, old @learner.gate.recent)
 
-  // It asks for a move if it changes the command by at least half of `min_variation`.
+  // It asks for a move if it changes the command by at least half of `min_variation`, unless it
+  // just goes part of the way there from the command before.
   claim if succeeds
-      and (command - (old self).command()).abs() >= @learner.gate.min_variation / 2.0 {
+      and not goes_partway
+      and (command - given).abs() >= @learner.gate.min_variation / 2.0 {
     @learner.gate.prompted_for == @learner.gate.window
   } else {
     @learner.gate.prompted_for == old @learner.gate.prompted_for
@@ -191,9 +197,20 @@ pub fn Regulator.override(edit self, command: F64) fails BadCommand {
 
   if not @feedback.limits.has(command) { fail BadCommand { command } }
 
-  // Half the threshold each way is enough to start learning. Less is mere rounding by the actuator.
-  if (command - @feedback.command).abs() >= @learner.gate.min_variation / 2.0 { @learner.prompt() }
+  if @asks_for_move(command) { @learner.prompt() }
   @feedback.override(command)
+}
+
+fn Regulator.asks_for_move(self, command: F64) -> Bool {
+  given = @feedback.command
+
+  // An actuator that lags behind is making the regulator's own move, which may answer a load.
+  if @learner.gate.recent.last() is some(had) and min(had, given) < command < max(had, given) {
+    return false
+  }
+
+  // Half the threshold each way is enough to start learning. Less is mere rounding by the actuator.
+  (command - given).abs() >= @learner.gate.min_variation / 2.0
 }
 
 // The command that the actuator is taken to have now.

@@ -28,6 +28,14 @@ test "an override asks for a move if it changes the command by half of min_varia
   expect learning_after_knock(edit rig, 0.0) == expected
 }
 
+test "an override asks for nothing if it goes part of the way to the regulator's command" {
+  (share, expected) =
+    each((0.0, Learning.learned), (0.5, :waiting), (2.0, :learned), (-1.0, :learned))
+  var rig = resting()
+  rig.regulator.override(share * rig.regulator.step(0.0, each(1.0, -1.0)).command)
+  expect learning_after_knock(edit rig, 0.0) == expected
+}
+
 test "an override that's refused asks for nothing" {
   var rig = resting()
   expect rig.regulator.override(21.0) fails
