@@ -8,6 +8,14 @@
   Readings that move under a steady command say nothing about what a command does.
 - **Does a rejected redesign count toward the spacing?** We take it that it does, and that the first
   design counts too.
+- **Should it learn from swings that nobody asked for?** It does, once they outlast a window, since
+  that's how a loop that turns unstable recovers. But a load that cycles looks the same, and spoils the
+  model. Learning only from moves that were asked for would stop that, and lose the recovery.
+- **Should a controller stay in charge however long the rejections last?** It does, as the spec says.
+  With a wrong delay, that controller can be one that oscillates for good. The alternative is to go back
+  to an earlier one, or to learn the delay.
+- **Should the delay and `plausible_step.after` have limits?** They have none, as the spec gives none. A
+  delay of a million takes seconds for each design, and a far longer one runs out of memory.
 
 ## Rules that must always hold
 1. A nearly singular or implausible model never gets to run my process. I'm told why, and the last
