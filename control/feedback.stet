@@ -59,6 +59,7 @@ pub fn Feedback.respond(edit self, controller: Controller, sample: Sample) -> Bo
   proved require @suits(controller.model)
   claim result or identical(self, old self)
   claim identical(@limits, old @limits) and identical(@pole, old @pole)
+  claim @suits(controller.model)
 
   var next = copy self
   next.catch_up(controller, sample)

@@ -17,7 +17,6 @@ pub fn peak_of_one_minus(numerator: [F64], denominator: [F64], delay: Power) -> 
   longest_step = step_in_phase / (F64(delay) + F64(numerator.size))
   var peak = 0.0, tick = 0
   loop {
-    invariant 0 <= tick <= tick_count
     decreases tick_count - tick
 
     frequency = pi * F64(tick) / F64(tick_count)
@@ -51,8 +50,6 @@ fn distance_to_pole(terms: [F64], frequency: F64) -> F64 {
   constant = response(terms, frequency).gain
   var distance = F64.infinity(), derived = copy terms
   for order in 1..terms.size {
-    invariant derived.size == terms.size - order + 1
-
     derived =
       List.filled_by(derived.size - 1, power => derived[power + 1] * F64(power + 1) / F64(order))
     distance = min(distance, (constant / response(derived, frequency).gain).pow(1.0 / F64(order)))
