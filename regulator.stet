@@ -105,6 +105,11 @@ pub fn Regulator.step(edit self, setpoint: F64, reading: F64) -> Output fails St
     identical(result.command, @command()) and identical(result.model, @model())
   }
 
+  // No step changes the rules that the settings gave.
+  claim every settings: Settings {
+    if (old self).follows(settings) { @follows(settings) }
+  }
+
   // Only an accepted redesign changes the controller, and then it's for the model that's returned.
   claim if succeeds and result.redesign is :accepted {
     identical(@controller().model, result.model)
@@ -156,6 +161,9 @@ pub fn Regulator.step(edit self, setpoint: F64, reading: F64) -> Output fails St
   }
 
   learning = @learner.observe(applied, reading)
+
+  // Whichever controller is in charge after the tick, it's for one of these two models.
+  prove @feedback.suits(@tuner.controller.model) and @feedback.suits(@learner.model)
   redesign = @tuner.tick(@learner.model, learning == :learned)
   Output { command: @feedback.command, model: @learner.model, learning, redesign }
 }
