@@ -221,6 +221,14 @@ fn Regulator.asks_for_move(self, command: F64) -> Bool {
   (command - given).abs() >= @learner.gate.min_variation / 2.0
 }
 
+// Keeps the model and the controller as they are until `resume_learning`. Call this while something
+// that the readings can't tell from a change in the process is going on, such as a load that cycles.
+// The controller goes on controlling, but won't follow a real change either.
+pub fn Regulator.pause_learning(edit self) { @learner.is_paused = true }
+
+// Ends a pause.
+pub fn Regulator.resume_learning(edit self) { @learner.is_paused = false }
+
 // The command that the actuator is taken to have now.
 pub fn Regulator.command(self) -> F64 { @feedback.command }
 

@@ -25,6 +25,8 @@ pub type Learning =
   | waiting
   // The sample's numbers were too large or too small for the fit.
   | overflowed
+  // The user has paused the learning.
+  | paused
 
 pub type Learner {
   pub readonly model: Model,
@@ -33,6 +35,7 @@ pub type Learner {
   evidence: Evidence,
   // How many more samples the fit needs before it replaces the guess.
   warm_up: F64,
+  pub is_paused: Bool = false,
 }
   claim @fit.weights.size == @model.order() + @model.command_weights.size
   claim @evidence.causes().size == @fit.weights.size
