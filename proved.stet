@@ -3,7 +3,7 @@
 import ./control/feedback { Sample }
 import ./regulator { Regulator, Settings }
 
-pub type Call = step(F64, F64) | override(F64)
+pub type Call = step(F64, F64) | override(F64) | pause | resume
 
 pub fn after_any_calls(settings: Settings, command: F64, calls: [Call]) -> Regulator {
   claim if succeeds { result.follows(settings) }
@@ -20,6 +20,8 @@ pub fn after_any_calls(settings: Settings, command: F64, calls: [Call]) -> Regul
     match call {
       :step(setpoint, reading) => _ = running.step(setpoint, reading) catch _ { continue }
       :override(applied) => running.override(applied) catch _ { continue }
+      :pause => running.pause_learning()
+      :resume => running.resume_learning()
     }
   }
 
@@ -46,6 +48,8 @@ pub fn design_times(settings: Settings, command: F64, calls: [Call]) -> List<Int
         if output.redesign is not :not_due { times.push(sample) }
       }
       :override(applied) => running.override(applied) catch _ { continue }
+      :pause => running.pause_learning()
+      :resume => running.resume_learning()
     }
   }
 
@@ -79,6 +83,8 @@ pub fn redesigns_come_when_due(settings: Settings, command: F64, calls: [Call]) 
         if is_due { (wait, has_learned) = (settings.redesign_interval, false) }
       }
       :override(applied) => running.override(applied) catch _ { continue }
+      :pause => running.pause_learning()
+      :resume => running.resume_learning()
     }
   }
 
@@ -108,6 +114,8 @@ pub fn quiet_commands_freeze_the_model(
         _ = running.step(setpoint, reading) catch _ { continue }
       }
       :override(given) => running.override(given) catch _ { continue }
+      :pause => running.pause_learning()
+      :resume => running.resume_learning()
     }
   }
 
@@ -128,6 +136,35 @@ spec fn are_within(commands: [F64], distance: F64) -> Bool {
   every a in commands {
     every b in commands { a - b < distance }
   }
+}
+
+// From a pause until the next resume, the model and the controller stay as they were just before
+// it, whatever else is called.
+pub fn a_pause_holds_the_model_and_the_controller(running: Regulator, calls: [Call]) -> ProofOnly<Bool> {
+  claim result
+
+  var paused = copy running
+  paused.pause_learning()
+  for call in calls {
+    invariant paused.is_paused()
+    invariant identical(paused.model(), running.model())
+    invariant identical(paused.controller(), running.controller())
+
+    match call {
+      :step(setpoint, reading) => _ = paused.step(setpoint, reading) catch _ { continue }
+      :override(applied) => paused.override(applied) catch _ { continue }
+      :pause => paused.pause_learning()
+      :resume => {
+        paused.resume_learning()
+        break
+      }
+    }
+  }
+
+  proof_only(
+    identical(paused.model(), running.model())
+      and identical(paused.controller(), running.controller())
+  )
 }
 
 // Two steps that fail leave the regulator in just the same state, whatever their numbers were. So a

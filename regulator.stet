@@ -69,6 +69,7 @@ pub fn Regulator.new(settings: Settings, command: F64) -> Regulator fails SetupE
       and result.samples_since_design() == 0
       and result.rejection() is none
       and not result.has_learned_since_design()
+      and not result.is_paused()
   }
 
   claim if fails :guess_rejected(why) {
@@ -134,6 +135,11 @@ pub fn Regulator.step(edit self, setpoint: F64, reading: F64) -> Output fails St
   claim if succeeds and @learner.gate.is_quiet() { result.learning == :frozen }
   claim (succeeds and result.learning == :learned) or identical(@model(), (old self).model())
 
+  // Only the user starts or ends a pause, and every step in one says so and makes no redesign.
+  claim @is_paused() == (old self).is_paused()
+  claim if succeeds { (result.learning == :paused) == @is_paused() }
+  claim if succeeds and @is_paused() { result.redesign is :not_due }
+
   // A failure names the input that's at fault. With good inputs, it can only be an overflow.
   claim if not is_good_reading {
     fails :bad_reading(refused) and identical(refused, reading)
@@ -192,6 +198,7 @@ pub fn Regulator.override(edit self, command: F64) fails BadCommand {
     and identical(@model(), (old self).model())
     and identical(@rejection(), (old self).rejection())
   claim identical(@learner.gate.recent, old @learner.gate.recent)
+  claim @is_paused() == (old self).is_paused()
 
   // It asks for a move if it changes the command by at least half of `min_variation`, unless it
   // just goes part of the way there from the command before.
@@ -224,10 +231,18 @@ fn Regulator.asks_for_move(self, command: F64) -> Bool {
 // Keeps the model and the controller as they are until `resume_learning`. Call this while something
 // that the readings can't tell from a change in the process is going on, such as a load that cycles.
 // The controller goes on controlling, but won't follow a real change either.
-pub fn Regulator.pause_learning(edit self) { @learner.is_paused = true }
+pub fn Regulator.pause_learning(edit self) {
+  claim @is_paused() and @differs_only_in_pause(old self)
+
+  @learner.is_paused = true
+}
 
 // Ends a pause.
-pub fn Regulator.resume_learning(edit self) { @learner.is_paused = false }
+pub fn Regulator.resume_learning(edit self) {
+  claim not @is_paused() and @differs_only_in_pause(old self)
+
+  @learner.is_paused = false
+}
 
 // The command that the actuator is taken to have now.
 pub fn Regulator.command(self) -> F64 { @feedback.command }
@@ -262,3 +277,10 @@ internal spec fn Regulator.samples_since_design(self) -> Int { @tuner.elapsed }
 internal spec fn Regulator.recent_commands(self) -> [F64] { @learner.gate.recent }
 
 internal spec fn Regulator.has_learned_since_design(self) -> Bool { @tuner.is_stale }
+
+internal spec fn Regulator.is_paused(self) -> Bool { @learner.is_paused }
+
+// A pause leaves no other mark until a step is taken, so only the last call before that counts.
+spec fn Regulator.differs_only_in_pause(self, other: Regulator) -> Bool {
+  identical(self, Regulator { ..other, learner: other.learner.with_pause(@is_paused()) })
+}

@@ -69,6 +69,8 @@ fn first_variances(guess: Model, least_change: F64) -> List<F64> {
 // Notes that the user has asked for a move, so that it isn't taken for a change of load.
 pub fn Learner.prompt(edit self) { @gate.prompt() }
 
+pub spec fn Learner.with_pause(self, is_paused: Bool) -> Learner { Learner { ..self, is_paused } }
+
 // Takes the command that the process has had since the last sample, and the reading that followed.
 pub fn Learner.observe(edit self, command: F64, reading: F64) -> Learning {
   claim if @gate.is_quiet() { result == :frozen }

@@ -3,7 +3,7 @@ import regulator { Range, Regulator, Settings }
 import ../helpers { Kind }
 import ./plant { settings_for }
 
-type Call = ordinary(i8, i8) | wild(F64, F64) | override(F64)
+type Call = ordinary(i8, i8) | wild(F64, F64) | override(F64) | pause | resume
 type Interval = Int where 1 <= it <= 6
 
 test "the rules hold through any calls" (kind: Kind, interval: Interval, calls: List<Call>) {
@@ -13,7 +13,10 @@ test "the rules hold through any calls" (kind: Kind, interval: Interval, calls: 
     redesign_interval: interval,
   }
 
-  var running = Regulator(settings, 0.0), elapsed = 0
+  var running = Regulator(settings, 0.0), elapsed = 0, is_paused = false
+
+  // Pauses can leave little time to learn, so the calls are also tried without them.
+  can_pause = each(false, true)
 
   // The calls are repeated, so that a short list outlasts the wait at the start.
   for call in List.filled(12, calls).join([]) {
@@ -22,6 +25,11 @@ test "the rules hold through any calls" (kind: Kind, interval: Interval, calls: 
       :wild(a, b) => (a, b)
       :override(command) => {
         running.override(command) catch _ { expect not settings.commands.has(command) }
+        continue
+      }
+      :pause | :resume => {
+        is_paused = can_pause and call is :pause
+        if is_paused { running.pause_learning() } else { running.resume_learning() }
         continue
       }
     }
@@ -34,6 +42,8 @@ test "the rules hold through any calls" (kind: Kind, interval: Interval, calls: 
     }
 
     expect settings.commands.has(output.command) and output.model.is_finite()
+    expect (output.learning == :paused) == is_paused
+    if is_paused { expect output.redesign == :not_due }
     if output.learning != :learned { expect output.model == before.model() }
     if output.redesign != :accepted { expect running.controller() == before.controller() }
     if output.redesign != :not_due {
