@@ -8,9 +8,6 @@
   Readings that move under a steady command say nothing about what a command does.
 - **Does a rejected redesign count toward the spacing?** We take it that it does, and that the first
   design counts too.
-- **Should it learn from swings that nobody asked for?** It does, once they outlast a window, since
-  that's how a loop that turns unstable recovers. But a load that cycles looks the same, and spoils the
-  model. Learning only from moves that were asked for would stop that, and lose the recovery.
 - **Should a controller stay in charge however long the rejections last?** It does, as the spec says.
   With a wrong delay, that controller can be one that oscillates for good. The alternative is to go back
   to an earlier one, or to learn the delay.
@@ -21,7 +18,7 @@
 1. A nearly singular or implausible model never gets to run my process. I'm told why, and the last
    accepted controller stays in charge.
 2. While the commands hardly vary, the model doesn't change at all.
-3. Redesigns are always at least my chosen number of samples apart.
+3. Redesigns are always at least my chosen number of samples apart, however I pause and resume.
 4. Every command is a real number that my actuator can take.
 5. An accepted controller gives its model the response that I chose, so I get that response back
    after the process changes.
@@ -29,6 +26,7 @@
    Nor does a setpoint that it could never report.
 7. A step never panics or hangs, and so never leaves my process with no controller. With a good reading
    and setpoint, it fails only if the command overflows.
+8. While learning is paused, neither the model nor the controller changes, whatever else I call.
 
 ## Other rules
 - Variation is judged over a window of three time constants, rounded up, plus the delay, plus the
@@ -39,14 +37,18 @@
 - A steady ramp in the commands counts as too little variation, unless it was asked for.
 - Commands that start to vary unasked are taken to answer a change of load, and learning waits for one
   window. It also waits that long after the first reading, so little is learned from a move at the start.
+- Unless it's paused, it learns from swings that nobody asked for once they outlast that wait, so that
+  an unstable loop can recover. It doesn't try to tell them from a load that cycles.
 - A guess of the second order or higher stands until the fit has had two time constants of samples to
   learn from. Those are reported as `waiting`.
 - For learning, a gap in the readings of up to a quarter of a time constant is bridged by a straight
   line. After a longer one, learning waits for one window.
 - For control, the readings and setpoints in a gap are bridged by a straight line. After a gap of more
   than about a window, they're taken to have been level at their new values.
-- There's no redesign unless the model has learned since the last one. Missed samples count toward
-  the spacing.
+- There's no redesign unless the model has learned since the last one. Missed and paused samples count
+  toward the spacing.
+- A paused sample's command is in the window like any other. Overrides, bad inputs and missed samples
+  work as usual in a pause.
 - An accepted controller takes over at the next sample. At rest, that doesn't move the command.
 - A rejected model is still returned, and goes on learning.
 - If working out a command overflows, the step fails and counts as missed. A sample that overflows the

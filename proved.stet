@@ -60,31 +60,39 @@ spec fn are_spaced(times: [Int], interval: Int) -> Bool {
   every index in 1..times.size { times[index] - times[index - 1] >= interval }
 }
 
-// A step redesigns exactly when the interval has passed and the model has learned since the last
-// design. So the controller is never left behind for longer than the user chose.
+// A step redesigns exactly when the interval has passed, the model has learned since the last
+// design and learning isn't paused. So the controller is never left behind for longer than the user
+// chose.
 pub fn redesigns_come_when_due(settings: Settings, command: F64, calls: [Call]) -> Bool {
   claim if succeeds { result }
 
   var running = Regulator(settings, command)
   var wait: Int = settings.redesign_interval
-  var has_learned = false
+  var has_learned = false, is_paused = false
   for call in calls {
     // The regulator's count and its note of what it has learned agree with the caller's own.
     invariant running.follows(settings) and running.has_learned_since_design() == has_learned
     invariant wait >= 0 and running.samples_since_design() + wait == settings.redesign_interval
+    invariant running.is_paused() == is_paused
 
     match call {
       :step(setpoint, reading) => {
         wait = max(0, wait - 1)
         output = running.step(setpoint, reading) catch _ { continue }
         if output.learning == :learned { has_learned = true }
-        is_due = has_learned and wait == 0
+        is_due = has_learned and wait == 0 and not is_paused
         if (output.redesign is not :not_due) != is_due { return false }
         if is_due { (wait, has_learned) = (settings.redesign_interval, false) }
       }
       :override(applied) => running.override(applied) catch _ { continue }
-      :pause => running.pause_learning()
-      :resume => running.resume_learning()
+      :pause => {
+        running.pause_learning()
+        is_paused = true
+      }
+      :resume => {
+        running.resume_learning()
+        is_paused = false
+      }
     }
   }
 
@@ -140,7 +148,10 @@ spec fn are_within(commands: [F64], distance: F64) -> Bool {
 
 // From a pause until the next resume, the model and the controller stay as they were just before
 // it, whatever else is called.
-pub fn a_pause_holds_the_model_and_the_controller(running: Regulator, calls: [Call]) -> ProofOnly<Bool> {
+pub fn a_pause_holds_the_model_and_the_controller(
+  running: Regulator,
+  calls: [Call],
+) -> ProofOnly<Bool> {
   claim result
 
   var paused = copy running

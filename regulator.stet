@@ -132,7 +132,7 @@ pub fn Regulator.step(edit self, setpoint: F64, reading: F64) -> Output fails St
 
   // Learning freezes while the commands that were really applied hardly vary.
   claim identical(@learner.gate.recent, commands[max(0, commands.size - @learner.gate.window)..])
-  claim if succeeds and @learner.gate.is_quiet() { result.learning == :frozen }
+  claim if succeeds and @learner.gate.is_quiet() and not @is_paused() { result.learning == :frozen }
   claim (succeeds and result.learning == :learned) or identical(@model(), (old self).model())
 
   // Only the user starts or ends a pause, and every step in one says so and makes no redesign.
@@ -162,7 +162,7 @@ pub fn Regulator.step(edit self, setpoint: F64, reading: F64) -> Output fails St
   @respond(Sample { setpoint, reading }) catch error {
     @feedback.miss()
     @learner.miss(applied)
-    @tuner.miss()
+    @tuner.count_sample()
     fail error
   }
 
@@ -170,7 +170,13 @@ pub fn Regulator.step(edit self, setpoint: F64, reading: F64) -> Output fails St
 
   // Whichever controller is in charge after the tick, it's for one of these two models.
   prove @feedback.suits(@tuner.controller.model) and @feedback.suits(@learner.model)
-  redesign = @tuner.tick(@learner.model, learning == :learned)
+  redesign: Redesign = if learning == :paused {
+    @tuner.count_sample()
+    :not_due
+  } else {
+    @tuner.tick(@learner.model, learning == :learned)
+  }
+
   Output { command: @feedback.command, model: @learner.model, learning, redesign }
 }
 
@@ -229,8 +235,8 @@ fn Regulator.asks_for_move(self, command: F64) -> Bool {
 }
 
 // Keeps the model and the controller as they are until `resume_learning`. Call this while something
-// that the readings can't tell from a change in the process is going on, such as a load that cycles.
-// The controller goes on controlling, but won't follow a real change either.
+// that the readings can't tell from a change in the process is going on, such as a load that
+// cycles. The controller goes on controlling, but won't follow a real change either.
 pub fn Regulator.pause_learning(edit self) {
   claim @is_paused() and @differs_only_in_pause(old self)
 

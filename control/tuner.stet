@@ -60,7 +60,5 @@ pub fn Tuner.tick(edit self, model: Model, has_learned: Bool) -> Redesign {
   :accepted
 }
 
-// Moves on by one sample that had no reading.
-pub fn Tuner.miss(edit self) { @count_sample() }
-
-fn Tuner.count_sample(edit self) { @elapsed = min(@elapsed + 1, @interval) }
+// Moves on by one sample without redesigning. A redesign that's owed waits for a later tick.
+pub fn Tuner.count_sample(edit self) { @elapsed = min(@elapsed + 1, @interval) }

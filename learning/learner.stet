@@ -73,7 +73,8 @@ pub spec fn Learner.with_pause(self, is_paused: Bool) -> Learner { Learner { ..s
 
 // Takes the command that the process has had since the last sample, and the reading that followed.
 pub fn Learner.observe(edit self, command: F64, reading: F64) -> Learning {
-  claim if @gate.is_quiet() { result == :frozen }
+  claim (result == :paused) == @is_paused
+  claim if @gate.is_quiet() and not @is_paused { result == :frozen }
   claim result == :learned or identical(@model, old @model)
   claim result == :learned
     or identical(@fit, old @fit)
@@ -82,6 +83,8 @@ pub fn Learner.observe(edit self, command: F64, reading: F64) -> Learning {
   if not @evidence.is_continuous { @gate.disturb() }
   verdict = @gate.judge(command)
   @evidence.add(command, reading, @trust())
+  if @is_paused { return :paused }
+
   match verdict {
     :too_little_variation => :frozen
     :disturbed => :waiting
