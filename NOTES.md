@@ -49,6 +49,9 @@
   toward the spacing.
 - A paused sample's command is in the window like any other. Overrides, bad inputs and missed samples
   work as usual in a pause.
+- The window that learning waits after a pause starts with the first step after it, even one that fails.
+  A pause whose steps all failed still counts. As after a long gap, a step in that window is `frozen`,
+  and not `waiting`, if the commands carry too little variation.
 - An accepted controller takes over at the next sample. At rest, that doesn't move the command.
 - A rejected model is still returned, and goes on learning.
 - If working out a command overflows, the step fails and counts as missed. A sample that overflows the

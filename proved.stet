@@ -178,6 +178,45 @@ pub fn a_pause_holds_the_model_and_the_controller(
   )
 }
 
+// Nothing is learned in the window of samples that follows a paused one, whatever is called. Steps
+// that fail count as samples, both in the pause and after it.
+pub fn learning_waits_after_a_pause(
+  settings: Settings,
+  command: F64,
+  calls: [Call],
+) -> ProofOnly<Bool> {
+  claim if succeeds { result }
+
+  var running = Regulator(settings, command), is_paused = false
+  spec var wait = 0
+  spec var has_waited = true
+  for call in calls {
+    // While the caller's own count says to wait, the regulator's has at least as far to go.
+    invariant running.follows(settings) and running.is_paused() == is_paused and has_waited
+    invariant wait <= 0 or running.calm_samples() + wait <= settings.window()
+
+    match call {
+      :step(setpoint, reading) => {
+        spec is_waiting = wait > 0
+        spec wait = if is_paused { settings.window() } else { wait - 1 }
+        output = running.step(setpoint, reading) catch _ { continue }
+        spec has_waited = has_waited and not (is_waiting and output.learning == :learned)
+      }
+      :override(applied) => running.override(applied) catch _ { continue }
+      :pause => {
+        running.pause_learning()
+        is_paused = true
+      }
+      :resume => {
+        running.resume_learning()
+        is_paused = false
+      }
+    }
+  }
+
+  proof_only(has_waited)
+}
+
 // Two steps that fail leave the regulator in just the same state, whatever their numbers were. So a
 // reading or setpoint that's bad, or that overflows, can't affect any later command or model
 // either.

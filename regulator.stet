@@ -140,6 +140,13 @@ pub fn Regulator.step(edit self, setpoint: F64, reading: F64) -> Output fails St
   claim if succeeds { (result.learning == :paused) == @is_paused() }
   claim if succeeds and @is_paused() { result.redesign is :not_due }
 
+  // Learning takes a whole window of calm samples, and a paused one starts that count again.
+  claim if succeeds and result.learning == :learned {
+    (old self).calm_samples() >= @learner.gate.window
+  }
+
+  claim @calm_samples() <= if @is_paused() { 0 } else { (old self).calm_samples() + 1 }
+
   // A failure names the input that's at fault. With good inputs, it can only be an overflow.
   claim if not is_good_reading {
     fails :bad_reading(refused) and identical(refused, reading)
@@ -243,7 +250,7 @@ pub fn Regulator.pause_learning(edit self) {
   @learner.is_paused = true
 }
 
-// Ends a pause.
+// Ends a pause. If a step was taken in it, learning then waits for one window.
 pub fn Regulator.resume_learning(edit self) {
   claim not @is_paused() and @differs_only_in_pause(old self)
 
@@ -283,6 +290,8 @@ internal spec fn Regulator.samples_since_design(self) -> Int { @tuner.elapsed }
 internal spec fn Regulator.recent_commands(self) -> [F64] { @learner.gate.recent }
 
 internal spec fn Regulator.has_learned_since_design(self) -> Bool { @tuner.is_stale }
+
+internal spec fn Regulator.calm_samples(self) -> Int { @learner.gate.calm_for }
 
 internal spec fn Regulator.is_paused(self) -> Bool { @learner.is_paused }
 

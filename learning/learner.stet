@@ -2,7 +2,7 @@
 import ../control/model { Model }
 import ../numeric/polynomial { longest_time_constant, pole_of }
 import ./evidence { Evidence }
-import ./gate { Gate }
+import ./gate { Gate, Verdict }
 import ./least_squares { Fit }
 
 // A response is 95% done after this many time constants.
@@ -20,8 +20,8 @@ pub type Learning =
   | learned
   // The recent commands that have reached the process carry too little variation.
   | frozen
-  // The start, a long gap in the readings or a change of load is being waited out, or the fit has
-  // had too few samples to replace the guess.
+  // The start, a long gap in the readings, a pause or a change of load is being waited out, or the
+  // fit has had too few samples to replace the guess.
   | waiting
   // The sample's numbers were too large or too small for the fit.
   | overflowed
@@ -81,7 +81,7 @@ pub fn Learner.observe(edit self, command: F64, reading: F64) -> Learning {
     or (result == :waiting and old @warm_up > 0.0)
 
   if not @evidence.is_continuous { @gate.disturb() }
-  verdict = @gate.judge(command)
+  verdict = @judge(command)
   @evidence.add(command, reading, @trust())
   if @is_paused { return :paused }
 
@@ -95,7 +95,15 @@ pub fn Learner.observe(edit self, command: F64, reading: F64) -> Learning {
 // Moves on by one sample that had no reading.
 pub fn Learner.miss(edit self, command: F64) {
   @evidence.miss(command)
-  _ = @gate.judge(command)
+  _ = @judge(command)
+}
+
+// What a pause was for lingers in the readings, so it's waited out like a change of load. Each
+// paused sample, missed or not, starts that wait again from the sample after it.
+fn Learner.judge(edit self, command: F64) -> Verdict {
+  verdict = @gate.judge(command)
+  if @is_paused { @gate.disturb() }
+  verdict
 }
 
 // This is 0 while the model's equation still reaches back to a disturbance, and rises to 1 as that

@@ -2,7 +2,7 @@
 import math { tau }
 import regulator { Model, Output, PlausibleStep, Range, Regulator, Settings }
 import ../helpers { Kind, Process }
-import ./plant { settings_for }
+import ./plant { Plant, settings_for, settling }
 
 // A process and its regulator, which start at rest with a command of 40 and a reading of 100.
 type Trial {
@@ -42,6 +42,7 @@ fn Trial.run_to(edit self, end: Size) {
   }
 }
 
+// Its window is 35 samples.
 fn oven(gain: F64 = 2.0) -> Model { Model.lags(gain, [30.0], 3) }
 
 // The oven is twice as strong as the guess, and is 7 samples into a move that it's learning from.
@@ -107,6 +108,63 @@ test "a pause with no step in it changes nothing, and nor does resuming while no
   trial.run_to(700)
   twin.run_to(700)
   expect trial.outputs == twin.outputs
+}
+
+test "after a pause, learning waits for one window, even if a move is asked for" {
+  var trial = Trial(oven(), oven(), swing: 15.0)
+  trial.regulator.pause_learning()
+  trial.run_to(1000)
+  trial.regulator.resume_learning()
+  trial.setpoint = each(100.0, 110.0)
+  trial.run_to(1036)
+  expect trial.outputs[1000..1035].all(output => output.learning == :waiting)
+  expect trial.outputs[1035].learning == :learned
+}
+
+// A window is 26 samples here, and a gap of up to 2 is too short to start a wait of its own.
+test "missed samples count as part of a pause, and of the window after it" {
+  truth = Kind.slow.model()
+  var rig = Plant(truth, settings_for(truth))
+  rig.run(0.0)
+  rig.run(1.0, 3)
+
+  (loss_in_pause, missed_after) = each((1.0, 0), (1.0, 1), (0.0, 1), (0.0, 2))
+  rig.regulator.pause_learning()
+  rig.loss = loss_in_pause
+  rig.run(1.0, 1)
+  rig.regulator.resume_learning()
+  rig.loss = 1.0
+  rig.run(1.0, missed_after)
+  rig.loss = 0.0
+
+  for sample in missed_after..30 {
+    rig.run(F64(sample % 2), 1)
+    expect rig.outputs[0].learning == if sample < 26 { :waiting } else { :learned }
+  }
+}
+
+type Period = Int where 2 <= it <= 100
+type Length = Int where 1 <= it <= 200
+
+test "a load that's only on in a pause leaves the chosen response as it was" (
+  kind: Kind,
+  period: Period,
+  length: Length,
+  height: i8,
+) {
+  truth = kind.model()
+  var rig = Plant(truth, settings_for(truth))
+  rig.cycle(1)
+  rig.regulator.pause_learning()
+  for sample in 0..length {
+    rig.process.load = F64(height) / 25.0 * (tau * F64(sample) / F64(period)).cos()
+    rig.run(0.0, 1)
+  }
+
+  rig.process.load = 0.0
+  rig.regulator.resume_learning()
+  rig.run(0.0, 2 * settling)
+  expect rig.departure() < 0.03
 }
 
 type Call = step(i8, i8) | miss | override(i8)
