@@ -70,6 +70,24 @@ test "a setting just past that edge is named" {
   expect Regulator(settings, 0.0) fails SetupError.invalid(setting)
 }
 
+fn oven_with(delay: Size = 3, after: Size = 30) -> Settings {
+  Settings {
+    ..oven(),
+    guess: Model.lags(2.0, [30.0], delay),
+    plausible_step: PlausibleStep { ..oven().plausible_step, after },
+  }
+}
+
+test "a delay can be 10,000, and no more" {
+  expect Regulator(oven_with(delay: 10_000), 40.0) succeeds
+  expect Regulator(oven_with(delay: 10_001), 40.0) fails :invalid(_)
+}
+
+test "a plausible step can be after 1,000,000 samples, and no more" {
+  expect Regulator(oven_with(after: 1_000_000), 40.0) succeeds
+  expect Regulator(oven_with(after: 1_000_001), 40.0) fails :invalid(:plausible_step)
+}
+
 // Most users rely on these, so a looser one would let worse designs run their processes.
 expect oven().max_condition == 1e8 and oven().max_sensitivity == 10.0
 
