@@ -61,6 +61,8 @@ BadCommand is Shown {
 pub type Regulator { readings: Range, feedback: Feedback, learner: Learner, tuner: Tuner }
   // The feedback can run the controller in charge, and any that's designed for the latest fit.
   claim @feedback.suits(@tuner.controller.model) and @feedback.suits(@learner.model)
+  // No redesign is of a size that would hang the caller or run it out of memory.
+  claim is_within_limits(@learner.model, @tuner.needs.plausible_step)
 
 // `command` is what the actuator has now. The regulator carries on from there without a jump.
 pub fn Regulator.new(settings: Settings, command: F64) -> Regulator fails SetupError {
@@ -75,6 +77,10 @@ pub fn Regulator.new(settings: Settings, command: F64) -> Regulator fails SetupE
   claim if fails :guess_rejected(why) {
     settings.requirements().is_true_reason(why, settings.guess)
   }
+
+  // A setting that's over its limit is refused before a design is started on it.
+  claim if not is_within_limits(settings.guess, settings.plausible_step) { fails :invalid(_) }
+  claim before design.design(model, asked) { is_within_limits(model, asked.plausible_step) }
 
   if settings.first_invalid() is some(setting) { fail :invalid(setting) }
   if not settings.commands.has(command) { fail :invalid(:command) }
@@ -268,6 +274,10 @@ pub fn Regulator.controller(self) -> read Controller { @tuner.controller }
 
 // Why the latest redesign was rejected, or none if it was accepted.
 pub fn Regulator.rejection(self) -> Rejection? { @tuner.rejection }
+
+spec fn is_within_limits(model: Model, plausible_step: PlausibleStep) -> Bool {
+  model.delay <= 10_000 and plausible_step.after <= 1_000_000
+}
 
 // Whether the regulator's rules are the ones in these settings.
 internal spec fn Regulator.follows(self, settings: Settings) -> Bool {
