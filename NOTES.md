@@ -11,8 +11,6 @@
 - **Should a controller stay in charge however long the rejections last?** It does, as the spec says.
   With a wrong delay, that controller can be one that oscillates for good. The alternative is to go back
   to an earlier one, or to learn the delay.
-- **Should the delay and `plausible_step.after` have limits?** They have none, as the spec gives none. A
-  delay of a million takes seconds for each design, and a far longer one runs out of memory.
 
 ## Rules that must always hold
 1. A nearly singular or implausible model never gets to run my process. I'm told why, and the last
@@ -27,6 +25,7 @@
 7. A step never panics or hangs, and so never leaves my process with no controller. With a good reading
    and setpoint, it fails only if the command overflows.
 8. While learning is paused, neither the model nor the controller changes, whatever else I call.
+9. No regulator is ever made with a delay over 10,000 or a `plausible_step.after` over 1,000,000.
 
 ## Other rules
 - Variation is judged over a window of three time constants, rounded up, plus the delay, plus the

@@ -80,12 +80,14 @@ fn oven_with(delay: Size = 3, after: Size = 30) -> Settings {
 
 test "a delay can be 10,000, and no more" {
   expect Regulator(oven_with(delay: 10_000), 40.0) succeeds
-  expect Regulator(oven_with(delay: 10_001), 40.0) fails :invalid(_)
+  delay = each(10_001, 1_000_000_000_000)
+  expect Regulator(oven_with(delay), 40.0) fails :invalid(:delay)
 }
 
 test "a plausible step can be after 1,000,000 samples, and no more" {
   expect Regulator(oven_with(after: 1_000_000), 40.0) succeeds
-  expect Regulator(oven_with(after: 1_000_001), 40.0) fails :invalid(:plausible_step)
+  after = each(1_000_001, 1_000_000_000_000)
+  expect Regulator(oven_with(after: after), 40.0) fails :invalid(:plausible_step)
 }
 
 // Most users rely on these, so a looser one would let worse designs run their processes.
@@ -137,6 +139,9 @@ test "an override has to be in the actuator's range" {
 test "failures read as sentences" {
   expect "{BadCommand { command: -1.0 }}" == "the command -1 isn't in the range of commands"
   expect "{SetupError.invalid(:memory)}" == "memory has to be at least 1"
+  expect "{SetupError.invalid(:delay)}" == "delay has to be at most 10,000 samples"
+  expect "{SetupError.invalid(:plausible_step)}"
+    == "plausible_step has to be a range that leaves out 0, after 1 to 1,000,000 samples"
   expect "{StepError.bad_reading(9999.0)}" == "the reading 9999 isn't in the range of readings"
   expect "{StepError.bad_setpoint(9999.0)}" == "the setpoint 9999 isn't in the range of readings"
   expect "{StepError.overflow}" == "the command was too large to work out"

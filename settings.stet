@@ -4,10 +4,13 @@ import ./control/plausibility { PlausibleStep }
 import ./numeric/polynomial { longest_time_constant, pole_of }
 import ./numeric/range { Range }
 
+// A design's time and memory grow with the delay, so a mistyped one could kill the caller.
+const longest_delay = 10_000
+
 // All times are in samples.
 pub data Settings {
-  // The first controller is designed for this. Every later model has the same delay and the same
-  // number of weights.
+  // The first controller is designed for this. Its delay can be at most 10,000. Every later model
+  // has the same delay and the same number of weights.
   guess: Model,
   // Errors should shrink by a factor of e in this time.
   time_constant: F64,
@@ -35,13 +38,14 @@ pub table Setting   | rule: Str {
   time_constant     | "above 0, and short enough that an error shrinks at all"
   commands          | "a finite range with its low end below its high end"
   readings          | "a finite range with its low end below its high end"
-  plausible_step    | "a range that leaves out 0, after at least 1 sample"
+  plausible_step    | "a range that leaves out 0, after 1 to 1,000,000 samples"
   min_variation     | "finite and above 0"
   redesign_interval | "at least 1"
   memory            | "at least 1"
   max_condition     | "finite and above 1"
   max_sensitivity   | "finite and above 1"
   command           | "in the range of commands"
+  delay             | "at most 10,000 samples"
 }
 
 pub type SetupError = invalid(Setting) | guess_rejected(Rejection)
@@ -67,6 +71,7 @@ internal fn Settings.first_invalid(self) -> Setting? {
   if @memory is some(memory) and not (memory >= 1.0) { return :memory }
   if not is_finite_above(@max_condition, 1.0) { return :max_condition }
   if not is_finite_above(@max_sensitivity, 1.0) { return :max_sensitivity }
+  if @guess.delay > longest_delay { return :delay }
   none
 }
 

@@ -1,6 +1,9 @@
 import ../numeric/range { Range }
 import ./model { Model }
 
+// Each design simulates `after` samples, so a mistyped number could hang the caller.
+const longest_after = 1_000_000
+
 // What the user knows of the process, however it changes: a step of 1 in the command moves the
 // reading by an amount in `moves`, once the delay and then `after` samples have passed. The range
 // is negative for a process such as a cooler, whose reading falls as its command rises.
@@ -8,7 +11,7 @@ pub data PlausibleStep { after: Size, moves: Range }
 
 // A range that reached 0 would leave it open which way to push.
 pub fn PlausibleStep.is_valid(self) -> Bool {
-  @after >= 1 and @moves.low <= @moves.high and not @moves.has(0.0)
+  1 <= @after <= longest_after and @moves.low <= @moves.high and not @moves.has(0.0)
 }
 
 pub type Implausibility =
