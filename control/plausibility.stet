@@ -6,7 +6,8 @@ const longest_after = 1_000_000
 
 // What the user knows of the process, however it changes: a step of 1 in the command moves the
 // reading by an amount in `moves`, once the delay and then `after` samples have passed. The range
-// is negative for a process such as a cooler, whose reading falls as its command rises.
+// is negative for a process such as a cooler, whose reading falls as its command rises. `after` can
+// be from 1 to 1,000,000.
 pub data PlausibleStep { after: Size, moves: Range }
 
 // A range that reached 0 would leave it open which way to push.

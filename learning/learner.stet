@@ -35,6 +35,8 @@ pub type Learner {
   evidence: Evidence,
   // How many more samples the fit needs before it replaces the guess.
   warm_up: F64,
+  // Setting this does nothing until the next sample, so it can be set and cleared freely before
+  // that.
   pub is_paused: Bool = false,
 }
   claim @fit.weights.size == @model.order() + @model.command_weights.size
@@ -66,10 +68,11 @@ fn first_variances(guess: Model, least_change: F64) -> List<F64> {
     + List.filled(guess.command_weights.size, least_change.powi(-2))
 }
 
+// Lets a claim in another module say that nothing but the pause has changed.
+pub spec fn Learner.with_pause(self, is_paused: Bool) -> Learner { Learner { ..self, is_paused } }
+
 // Notes that the user has asked for a move, so that it isn't taken for a change of load.
 pub fn Learner.prompt(edit self) { @gate.prompt() }
-
-pub spec fn Learner.with_pause(self, is_paused: Bool) -> Learner { Learner { ..self, is_paused } }
 
 // Takes the command that the process has had since the last sample, and the reading that followed.
 pub fn Learner.observe(edit self, command: F64, reading: F64) -> Learning {
