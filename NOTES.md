@@ -1,20 +1,12 @@
 # Notes
 
 ## Open questions about the spec
-- **What makes a model implausible?** Only the user knows the process, so they say how far a unit
-  step in the command can move the reading in a given time. A model is implausible if it predicts
-  anything else, pushes the wrong way in the long run, or has a weight that isn't finite.
-- **Which inputs have to vary?** We take them to be the process's inputs, which are the commands.
-  Readings that move under a steady command say nothing about what a command does.
-- **Does a rejected redesign count toward the spacing?** We take it that it does, and that the first
-  design counts too.
-- **Should a controller stay in charge however long the rejections last?** It does, as the spec says.
-  With a wrong delay, that controller can be one that oscillates for good. The alternative is to go back
-  to an earlier one, or to learn the delay.
+None.
 
 ## Rules that must always hold
 1. A nearly singular or implausible model never gets to run my process. I'm told why, and the last
-   accepted controller stays in charge.
+   accepted controller stays in charge, however long the rejections last. It never goes back to an
+   earlier one.
 2. While the commands hardly vary, the model doesn't change at all.
 3. Redesigns are always at least my chosen number of samples apart, however I pause and resume.
 4. Every command is a real number that my actuator can take.
@@ -28,6 +20,10 @@
 9. No regulator is ever made with a delay over 10,000 or a `plausible_step.after` over 1,000,000.
 
 ## Other rules
+- A model is implausible if it predicts a step response outside `plausible_step`, pushes the wrong way in
+  the long run, or has a weight that isn't finite.
+- The inputs that have to vary are the commands. Readings that move under a steady command say nothing
+  about what a command does.
 - Variation is judged over a window of three time constants, rounded up, plus the delay, plus the
   number of weights. A move doesn't count until it has come through the delay.
 - A move is "asked for" for one window after the setpoint changes at all, or after an override that
@@ -45,7 +41,7 @@
 - For control, the readings and setpoints in a gap are bridged by a straight line. After a gap of more
   than about a window, they're taken to have been level at their new values.
 - There's no redesign unless the model has learned since the last one. Missed and paused samples count
-  toward the spacing.
+  toward the spacing, and it's measured from the latest design, even a rejected one or the first.
 - A paused sample's command is in the window like any other. Overrides, bad inputs and missed samples
   work as usual in a pause.
 - The window that learning waits after a pause starts with the first step after it, even one that fails.
