@@ -157,9 +157,10 @@ pub fn a_pause_holds_the_model_and_the_controller(
   var paused = copy running
   paused.pause_learning()
   for call in calls {
+    // Only a resume ends the pause, and until then each call leaves both as they were.
     invariant paused.is_paused()
-    invariant identical(paused.model(), running.model())
-    invariant identical(paused.controller(), running.controller())
+      and identical(paused.model(), running.model())
+      and identical(paused.controller(), running.controller())
 
     match call {
       :step(setpoint, reading) => _ = paused.step(setpoint, reading) catch _ { continue }
