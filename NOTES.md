@@ -7,25 +7,33 @@ None.
 1. A nearly singular or implausible model never gets to run my process. I'm told why, and the last
    accepted controller stays in charge, however long the rejections last. It never goes back to an
    earlier one.
-2. While the commands hardly vary, the model doesn't change at all.
+2. While the commands hardly vary, the model doesn't change at all, and that includes its delay.
 3. Redesigns are always at least my chosen number of samples apart, however I pause and resume.
 4. Every command is a real number that my actuator can take.
-5. An accepted controller gives its model the response that I chose, so I get that response back
-   after the process changes.
+5. An accepted controller gives its model, with that model's own delay, the response that I chose, so I
+   get that response back after the process changes.
 6. A reading that my sensor couldn't have given never changes the model, the controller or the command.
    Nor does a setpoint that it could never report.
 7. A step never panics or hangs, and so never leaves my process with no controller. With a good reading
    and setpoint, it fails only if the command overflows.
-8. While learning is paused, neither the model nor the controller changes, whatever else I call.
+8. While learning is paused, neither the model nor the controller changes, whatever else I call. Nor do
+   their delays.
 9. No regulator is ever made with a delay over 10,000 or a `plausible_step.after` over 1,000,000.
+10. No model or controller ever has a delay outside `delays`, or with no range, other than the guess's.
 
 ## Other rules
+- `delays` has to include the guess's delay, and its longest can be at most 10,000 and at most 100 more
+  than its shortest. It's checked last, so any other reason for a refusal comes first, even a rejected guess.
+- With no `delays`, the range is just the guess's delay, and giving that range changes no answer.
+- A `learned` step takes the delay in the range that best explains the samples learned from, as they fade
+  by `memory`, with that delay's own weights. A tie or a slight gain keeps the delay that the model has.
 - A model is implausible if it predicts a step response outside `plausible_step`, pushes the wrong way in
   the long run, or has a weight that isn't finite.
 - The inputs that have to vary are the commands. Readings that move under a steady command say nothing
   about what a command does.
-- Variation is judged over a window of three time constants, rounded up, plus the delay, plus the
-  number of weights. A move doesn't count until it has come through the delay.
+- Variation is judged over a window of three time constants, rounded up, plus the longest delay of the
+  range, plus the number of weights. The default `memory` is two windows.
+- A move doesn't count until it has come through the delay that the model has when the step starts.
 - A move is "asked for" for one window after the setpoint changes at all, or after an override that
   changes the command by at least half of `min_variation`. An override doesn't ask if it's strictly
   between the last sample's command and the one that it replaces, as under a rate limit.
@@ -47,7 +55,9 @@ None.
 - The window that learning waits after a pause starts with the first step after it, even one that fails.
   A pause whose steps all failed still counts. As after a long gap, a step in that window is `frozen`,
   and not `waiting`, if the commands carry too little variation.
-- An accepted controller takes over at the next sample. At rest, that doesn't move the command.
-- A rejected model is still returned, and goes on learning.
+- An accepted controller takes over at the next sample. At rest, that doesn't move the command. In a move,
+  it allows for the commands that the actuator really had over its own delay, even if that's a new one.
+- A rejected model is still returned, keeps its delay, and goes on learning. The controller in charge keeps
+  the delay that it was designed for.
 - If working out a command overflows, the step fails and counts as missed. A sample that overflows the
   fit is left out of it, and reported as `overflowed`.
