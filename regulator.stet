@@ -7,6 +7,7 @@ pub module
 must not panic
 must terminate
 
+import ./control/delay_range
 import ./control/design
 import ./control/feedback { Feedback, Sample }
 import ./control/model as models
@@ -22,6 +23,7 @@ pub type Settings = setup.Settings
 pub type Setting = setup.Setting
 pub type SetupError = setup.SetupError
 pub type Range = range.Range
+pub type DelayRange = delay_range.DelayRange
 pub type Model = models.Model
 pub type PlausibleStep = plausibility.PlausibleStep
 pub type Implausibility = plausibility.Implausibility
@@ -90,11 +92,15 @@ pub fn Regulator.new(settings: Settings, command: F64) -> Regulator fails SetupE
     fail :guess_rejected(why)
   }
 
+  // This comes last, so that adding a range never changes why other settings are refused.
+  if not settings.has_valid_delays() { fail :invalid(:delays) }
+
+  delays = settings.delay_range()
   Regulator {
     readings: settings.readings,
     feedback: Feedback(first.controller, needs.pole, settings.commands, command),
     learner: Learner(
-      settings.guess, settings.time_constant, settings.min_variation, settings.memory,
+      settings.guess, delays, settings.time_constant, settings.min_variation, settings.memory,
     ),
     tuner: first,
   }

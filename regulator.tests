@@ -90,6 +90,37 @@ test "a plausible step can be after 1,000,000 samples, and no more" {
   expect Regulator(oven_with(after: after), 40.0) fails :invalid(:plausible_step)
 }
 
+test "a range of delays has the guess's, ends by 10,000 and is at most 100 wide" {
+  (delay, shortest, longest) =
+    each((10, 0, 100), (10, 10, 10), (10, 10, 110), (10, 0, 10), (10_000, 9_900, 10_000))
+  settings = Settings { ..oven_with(delay), delays: DelayRange(shortest, longest) }
+  expect Regulator(settings, 40.0) succeeds
+}
+
+test "any other range of delays is invalid" {
+  (delay, shortest, longest) = each(
+    (10, 11, 20),
+    (10, 2, 9),
+    (10, 20, 2),
+    (10, 0, 101),
+    (10, 2, 1_000_000_000_000),
+    (10_000, 9_950, 10_001),
+  )
+
+  settings = Settings { ..oven_with(delay), delays: DelayRange(shortest, longest) }
+  expect Regulator(settings, 40.0) fails :invalid(:delays)
+}
+
+test "any other reason for a refusal comes before a bad range of delays" {
+  bad = Settings { ..oven(), delays: DelayRange(20, 2) }
+  expect Regulator(Settings { ..bad, max_sensitivity: 0.0 }, 0.0) fails :invalid(:max_sensitivity)
+  expect Regulator(Settings { ..bad, guess: oven_with(10_001).guess }, 0.0) fails :invalid(:delay)
+  expect Regulator(bad, -1.0) fails :invalid(:command)
+  expect Regulator(Settings { ..bad, guess: Model.lags(-2.0, [30.0]) }, 0.0) fails :guess_rejected(
+    _
+  )
+}
+
 // Most users rely on these, so a looser one would let worse designs run their processes.
 expect oven().max_condition == 1e8 and oven().max_sensitivity == 10.0
 
@@ -140,6 +171,8 @@ test "failures read as sentences" {
   expect "{BadCommand { command: -1.0 }}" == "the command -1 isn't in the range of commands"
   expect "{SetupError.invalid(:memory)}" == "memory has to be at least 1"
   expect "{SetupError.invalid(:delay)}" == "delay has to be at most 10,000 samples"
+  expect "{SetupError.invalid(:delays)}"
+    == "delays has to be a range that has the guess's delay, with its longest at most 10,000 and at most 100 more than its shortest"
   expect "{SetupError.invalid(:plausible_step)}"
     == "plausible_step has to be a range that leaves out 0, after 1 to 1,000,000 samples"
   expect "{StepError.bad_reading(9999.0)}" == "the reading 9999 isn't in the range of readings"

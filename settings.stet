@@ -1,3 +1,4 @@
+import ./control/delay_range { DelayRange }
 import ./control/design { Rejection, Requirements }
 import ./control/model { Model }
 import ./control/plausibility { PlausibleStep }
@@ -7,10 +8,13 @@ import ./numeric/range { Range }
 // A design's time and memory grow with the delay, so a mistyped one could kill the caller.
 const longest_delay = 10_000
 
+// Each delay in the range has a fit of its own, which every sample that's learned from refines.
+const widest_delay_range = 100
+
 // All times are in samples.
 pub data Settings {
   // The first controller is designed for this. Its delay can be at most 10,000. Every later model
-  // has the same delay and the same number of weights.
+  // has the same number of weights, and unless `delays` is given, the same delay.
   guess: Model,
   // Errors should shrink by a factor of e in this time.
   time_constant: F64,
@@ -31,6 +35,9 @@ pub data Settings {
   max_condition: F64 = 1e8,
   // A design is fragile if its loop would amplify some disturbance by more than this.
   max_sensitivity: F64 = 10.0,
+  // The delay is learned within this range, which has to include the guess's. Its longest can be at
+  // most 10,000, and at most 100 more than its shortest.
+  delays: DelayRange? = none,
 }
 
 // What `Regulator.new` can refuse, and what it asks of each.
@@ -46,6 +53,7 @@ pub table Setting   | rule: Str {
   max_sensitivity   | "finite and above 1"
   command           | "in the range of commands"
   delay             | "at most 10,000 samples"
+  delays            | "a range that has the guess's delay, with its longest at most 10,000 and at most 100 more than its shortest"
 }
 
 pub type SetupError = invalid(Setting) | guess_rejected(Rejection)
@@ -75,6 +83,16 @@ internal fn Settings.first_invalid(self) -> Setting? {
   none
 }
 
+// The delays that a model may have.
+internal fn Settings.delay_range(self) -> DelayRange { @delays else DelayRange.only(@guess.delay) }
+
+internal fn Settings.has_valid_delays(self) -> Bool {
+  delays = @delay_range()
+  delays.has(@guess.delay)
+    and delays.longest <= longest_delay
+    and delays.longest - delays.shortest <= widest_delay_range
+}
+
 fn is_finite_above(value: F64, floor: F64) -> Bool { value.is_finite() and value > floor }
 
 internal fn Settings.requirements(self) -> Requirements {
@@ -86,10 +104,11 @@ internal fn Settings.requirements(self) -> Requirements {
   }
 }
 
-// How many commands are judged together: three time constants, the delay, and one for each weight.
+// How many commands are judged together: three time constants, the longest delay, and one for each
+// weight.
 internal spec fn Settings.window(self) -> Int {
   ((3.0 * @time_constant).ceil().to_int() else 0)
-    + @guess.delay
+    + (@delays?.longest else @guess.delay)
     + @guess.reading_weights.size
     + @guess.command_weights.size
 }

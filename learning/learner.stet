@@ -1,4 +1,5 @@
 // Keeps a model of the process up to date.
+import ../control/delay_range { DelayRange }
 import ../control/model { Model }
 import ../numeric/polynomial { longest_time_constant, pole_of }
 import ./evidence { Evidence }
@@ -43,12 +44,19 @@ pub type Learner {
   claim @evidence.causes().size == @fit.weights.size
 
 // `time_constant` is the chosen response's. It and `memory` are in samples.
-pub fn Learner.new(guess: Model, time_constant: F64, min_variation: F64, memory: F64?) -> Learner {
+pub fn Learner.new(
+  guess: Model,
+  delays: DelayRange,
+  time_constant: F64,
+  min_variation: F64,
+  memory: F64?,
+) -> Learner {
+  require delays.has(guess.delay)
   require 0.0 < time_constant <= longest_time_constant
   claim identical(result.gate.min_variation, min_variation)
 
   settling = (window_in_time_constants * time_constant).ceil().to_int() else never
-  window = settling + guess.order() + guess.delay + guess.command_weights.size
+  window = settling + guess.order() + delays.longest + guess.command_weights.size
   forgetting = pole_of(memory else (default_memory_in_windows * F64(window)))
   weights = guess.reading_weights + guess.command_weights
   Learner {

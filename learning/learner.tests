@@ -8,7 +8,7 @@ fn learner_for(truth: Model, memory: F64? = none) -> Learner {
     delay: truth.delay,
   }
 
-  Learner(guess, 8.0, 0.01, memory)
+  Learner(guess, DelayRange.only(truth.delay), 8.0, 0.01, memory)
 }
 
 fn shake(edit learner: Learner, edit process: Process, samples: Size) {
@@ -58,7 +58,7 @@ test "a sample that overflows leaves the model alone" {
 }
 
 test "the window is three time constants, the delay and a sample for each weight" {
-  var learner = Learner(Model.lags(1.0, [20.0], delay: 5), 8.0, 1.0, none)
+  var learner = Learner(Model.lags(1.0, [20.0], delay: 5), DelayRange.only(5), 8.0, 1.0, none)
   for _ in 0..100 { _ = learner.observe(0.0, 0.0) }
   learner.prompt()
   for _ in 0..5 { expect learner.observe(1.0, 0.0) == :frozen }
@@ -68,7 +68,8 @@ test "the window is three time constants, the delay and a sample for each weight
 
 test "trust is 0 while the equation reaches back to a disturbance, and then eases up to 1" {
   // The window is 26 samples, and a first-order equation of changes reaches back 2.
-  var learner = Learner(Model.lags(1.0, [20.0]), 8.0, 1.0, none), trusts = List<F64>()
+  var learner = Learner(Model.lags(1.0, [20.0]), DelayRange.only(0), 8.0, 1.0, none)
+  var trusts = List<F64>()
   for _ in 0..30 {
     _ = learner.observe(0.0, 0.0)
     trusts.push(learner.trust())
@@ -81,7 +82,7 @@ test "trust is 0 while the equation reaches back to a disturbance, and then ease
 test "a guess of a higher order stands until the fit has had two time constants of samples" {
   (order, wait) = each((1, 0), (2, 16), (3, 16))
   guess = Model.lags(1.0, List.filled(order, 20.0))
-  var learner = Learner(guess, 8.0, 1.0, none)
+  var learner = Learner(guess, DelayRange.only(0), 8.0, 1.0, none)
   for _ in 0..100 { _ = learner.observe(0.0, 0.0) }
   learner.prompt()
   for _ in 0..wait {
