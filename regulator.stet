@@ -98,7 +98,7 @@ pub fn Regulator.new(settings: Settings, command: F64) -> Regulator fails SetupE
   delays = settings.delay_range()
   Regulator {
     readings: settings.readings,
-    feedback: Feedback(first.controller, needs.pole, settings.commands, command),
+    feedback: Feedback(first.controller, delays.longest, needs.pole, settings.commands, command),
     learner: Learner(
       settings.guess, delays, settings.time_constant, settings.min_variation, settings.memory,
     ),

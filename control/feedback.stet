@@ -5,7 +5,7 @@ import ../numeric/signals { History, Smoother }
 import ./design { Controller }
 import ./model { Model }
 
-// With the delay, a process under a held command has about settled after this long.
+// With the longest delay, a process under a held command has about settled after this long.
 const longest_gap_in_time_constants = 3.0
 
 pub data Sample { setpoint: F64, reading: F64 }
@@ -26,19 +26,28 @@ pub type Feedback {
   setpoint_smoother: Smoother,
   targets: History,
   readings: History,
+  // Reaches back over the longest delay, so that a controller for any delay can take over in a
+  // move.
   commands: History,
 }
   claim @limits.low <= @command <= @limits.high
 
-// Whether it remembers just enough to run a controller for a model of this shape.
+// Whether it remembers enough to run a controller for a model of this shape.
 pub spec fn Feedback.suits(self, model: Model) -> Bool {
   @targets.size() == model.order() + 1
     and @readings.size() == model.order() + 1
-    and @commands.size() == model.delay + model.command_weights.size
+    and @commands.size() >= model.delay + model.command_weights.size
 }
 
-pub fn Feedback.new(controller: Controller, pole: F64, limits: Range, command: F64) -> Feedback {
-  require limits.has(command)
+// Later controllers have to have as many weights as this one, and a delay of up to `longest_delay`.
+pub fn Feedback.new(
+  controller: Controller,
+  longest_delay: Size,
+  pole: F64,
+  limits: Range,
+  command: F64,
+) -> Feedback {
+  require limits.has(command) and controller.model.delay <= longest_delay
   claim result.suits(controller.model)
 
   Feedback {
@@ -49,7 +58,7 @@ pub fn Feedback.new(controller: Controller, pole: F64, limits: Range, command: F
     setpoint_smoother: Smoother(pole, controller.model.order() - 1),
     targets: History(controller.t.size),
     readings: History(controller.s.size),
-    commands: History(controller.r.size),
+    commands: History(longest_delay + controller.model.command_weights.size),
   }
 }
 

@@ -20,7 +20,7 @@ fn Rig.new(truth: Model, limit: F64 = 1e6, chosen: F64 = time_constant) -> Rig {
   }
 
   controller = design.design(truth, needs)
-  feedback = Feedback(controller, needs.pole, Range(-limit, limit), 0.0)
+  feedback = Feedback(controller, truth.delay, needs.pole, Range(-limit, limit), 0.0)
   Rig { process: Process { truth }, controller, feedback }
 }
 
@@ -108,10 +108,61 @@ test "a tank that fills at the pump's limit doesn't overshoot" {
 test "a loop at rest keeps its command, from the start and under a new controller" {
   first = Rig(Model.lags(1.0, [20.0, 5.0])).controller
   second = Rig(Model.lags(9.0, [3.0, 40.0])).controller
-  var feedback = Feedback(first, 0.9, Range(0.0, 100.0), 37.0)
+  var feedback = Feedback(first, 0, 0.9, Range(0.0, 100.0), 37.0)
   for controller in [first, first, second, second] {
     expect feedback.respond(controller, Sample { setpoint: 1e9, reading: 1e9 })
     expect feedback.command == 37.0
+  }
+}
+
+type Delay = Int where 0 <= it <= 20
+
+test "a loop at rest keeps its command under a controller with another delay" (a: Delay, b: Delay) {
+  first = Rig(Model.lags(1.0, [20.0, 5.0], a)).controller
+  second = Rig(Model.lags(9.0, [3.0, 40.0], b)).controller
+  var feedback = Feedback(first, 20, 0.9, Range(0.0, 100.0), 37.0)
+  for controller in [first, first, second, second] {
+    expect feedback.respond(controller, Sample { setpoint: 1e9, reading: 1e9 })
+    expect feedback.command == 37.0
+  }
+}
+
+type Event = step | miss | override(i8)
+
+test "a controller with another delay allows for the commands that are on their way" (
+  old_delay: Delay,
+  new_delay: Delay,
+  events: List<Event>,
+) {
+  pole = pole_of(time_constant)
+  var rig = Rig(Model.lags(1.0, [20.0], new_delay))
+  new_controller = replace(edit rig.controller, Rig(Model.lags(1.0, [20.0], old_delay)).controller)
+  rig.feedback = Feedback(rig.controller, 20, pole, rig.feedback.limits, 0.0)
+  rig.run(1.0, 1)
+  for event in events.first_items(30) {
+    match event {
+      :step => expect rig.feedback.respond(rig.controller, Sample {
+        setpoint: 1.0,
+        reading: rig.process.reading(),
+      })
+      :miss => rig.feedback.miss()
+      :override(command) => {
+        rig.feedback.miss()
+        rig.feedback.override(F64(command) / 10.0)
+      }
+    }
+
+    rig.process.apply(rig.feedback.command)
+  }
+
+  rig.run(1.0, 1)
+  rig.controller = new_controller
+  rig.run(1.0, new_delay + 30)
+
+  // From when its first command arrives, the error has only the loop's two chosen poles.
+  errors = rig.process.readings.last_items(32).map(reading => reading - 1.0)
+  for at in 2..errors.size {
+    expect errors[at].is_near(2.0 * pole * errors[at - 1] - pole * pole * errors[at - 2], 1e-9)
   }
 }
 

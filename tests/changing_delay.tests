@@ -76,3 +76,13 @@ test "the default memory is two windows that count the longest delay" {
   twin.run_to(600)
   expect trial.outputs == twin.outputs
 }
+
+test "a gap is bridged by a sloping line for as long as the longest delay calls for" {
+  // After a long gap the readings are taken to have been level, so there's nothing to answer.
+  (settings, longest_gap) = each((settings_with(), 52), (settings_with(delays: none), 42))
+  gap = longest_gap + each(0, 1)
+  var running = Regulator(settings, 40.0)
+  _ = running.step(100.0, 100.0)
+  for _ in 0..gap { expect running.step(100.0, F64.nan()) fails :bad_reading(_) }
+  expect (running.step(105.0, 105.0).command == 40.0) == (gap > longest_gap)
+}
