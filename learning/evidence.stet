@@ -2,6 +2,7 @@
 //
 // The model's equation holds at every sample, and so does any weighted sum of those equations.
 // Taking the difference of two removes the steady load, and smoothing them removes noise.
+import ../control/delay_range { DelayRange }
 import ../control/model { Model }
 import ../numeric/polynomial { pole_of }
 import ../numeric/signals { History, Smoother }
@@ -15,7 +16,7 @@ const smoothing_in_time_constants = 0.5
 const longest_gap_in_time_constants = 0.25
 
 pub type Evidence {
-  delay: Size,
+  pub readonly delays: DelayRange,
   longest_gap: F64,
   readings: History,
   commands: History,
@@ -23,27 +24,30 @@ pub type Evidence {
   unanswered: List<F64> = [],
   // Whether the last reading is recent enough for the next one to be joined to it.
   pub readonly is_continuous: Bool = false,
-  // One for the effect, and then one for each cause.
+  // One for the effect, and then one for each cause of any delay.
   smoothers: List<Smoother>,
   terms: List<F64>,
 }
-  // There's a term for each change in the readings, and for each in the commands past the delay.
-  claim @readings.size() >= 2 and @commands.size() > @delay
-  claim @terms.size == (@readings.size() - 1) + (@commands.size() - @delay - 1)
+  // There's a term for each change in the readings, and for each in the commands past the shortest
+  // delay.
+  claim @readings.size() >= 2 and @delays.shortest <= @delays.longest < @commands.size()
+  claim @terms.size == (@readings.size() - 1) + (@commands.size() - @delays.shortest - 1)
   claim @smoothers.size == @terms.size
 
 // `time_constant` is the chosen response's.
-pub fn Evidence.new(shape: Model, time_constant: F64) -> Evidence {
-  term_count = 1 + shape.order() + shape.command_weights.size
+pub fn Evidence.new(shape: Model, delays: DelayRange, time_constant: F64) -> Evidence {
+  require delays.shortest <= delays.longest
+
+  term_count = 1 + shape.order() + shape.command_weights.size + delays.longest - delays.shortest
   smoothing = smoothing_in_time_constants * time_constant / F64(shape.order())
 
   // Taking differences sharpens noise once, and the model's equation does so once for each order.
   smoother = Smoother(pole_of(smoothing), shape.order() + 1)
   Evidence {
-    delay: shape.delay,
+    delays,
     longest_gap: longest_gap_in_time_constants * time_constant,
     readings: History(shape.order() + 2),
-    commands: History(shape.delay + shape.command_weights.size + 1),
+    commands: History(delays.longest + shape.command_weights.size + 1),
     smoothers: List.filled(term_count, smoother),
     terms: List.filled(term_count, 0.0),
   }
@@ -52,8 +56,22 @@ pub fn Evidence.new(shape: Model, time_constant: F64) -> Evidence {
 // The smoothed change in the reading.
 pub fn Evidence.effect(self) -> F64 { @terms[0] }
 
-// What the model's weights should turn into that effect, with the readings before the commands.
-pub fn Evidence.causes(self) -> [F64] { @terms[1..] }
+// How many causes it has for each delay, which is one for each of a model's weights.
+pub fn Evidence.cause_count(self) -> Int { @terms.size - 1 - (@delays.longest - @delays.shortest) }
+
+// What the weights of a model with this delay should turn into that effect, with the readings
+// before the commands.
+pub fn Evidence.causes(self, delay: Size) -> List<F64> {
+  require @delays.has(delay)
+  claim result.size == @cause_count()
+
+  order = @readings.size() - 2
+  skipped = delay - @delays.shortest
+  List.filled_by(
+    @cause_count(),
+    index => @terms[1 + index + if index < order { 0 } else { skipped }],
+  )
+}
 
 // Moves on by one sample that had no reading.
 pub fn Evidence.miss(edit self, command: F64) {
@@ -84,7 +102,7 @@ pub fn Evidence.add(edit self, command: F64, reading: F64, trust: F64) {
 }
 
 fn Evidence.smooth_latest_equation(edit self, trust: F64) {
-  terms = changes(@readings.newest_first) + changes(@commands.newest_first[@delay..])
+  terms = changes(@readings.newest_first) + changes(@commands.newest_first[@delays.shortest..])
   for index, term in terms { @terms[index] = @smoothers[index].smooth(trust * term) }
 }
 

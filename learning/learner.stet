@@ -41,7 +41,7 @@ pub type Learner {
   pub is_paused: Bool = false,
 }
   claim @fit.weights.size == @model.order() + @model.command_weights.size
-  claim @evidence.causes().size == @fit.weights.size
+  claim @evidence.cause_count() == @fit.weights.size and @evidence.delays.has(@model.delay)
 
 // `time_constant` is the chosen response's. It and `memory` are in samples.
 pub fn Learner.new(
@@ -63,7 +63,7 @@ pub fn Learner.new(
     model: guess,
     fit: Fit(weights, first_variances(guess, min_variation / F64(window)), forgetting),
     gate: Gate(min_variation, window, guess.delay),
-    evidence: Evidence(guess, time_constant),
+    evidence: Evidence(guess, delays, time_constant),
     warm_up: if guess.order() > 1 { warm_up_in_time_constants * time_constant } else { 0.0 },
   }
 }
@@ -125,7 +125,7 @@ fn Learner.trust(self) -> F64 {
 }
 
 fn Learner.refit(edit self) -> Learning {
-  @fit = @fit.refined(@evidence.causes(), @evidence.effect()) else return :overflowed
+  @fit = @fit.refined(@evidence.causes(@model.delay), @evidence.effect()) else return :overflowed
   if @warm_up > 0.0 {
     @warm_up -= 1.0
     return :waiting
