@@ -132,7 +132,7 @@ pub fn quiet_commands_freeze_the_model(
   _ = running.step(next.setpoint, next.reading) catch _ {}
 
   spec recent = last_of(applied, settings.window())
-  spec arrived = recent[..max(0, recent.size - settings.guess.delay)]
+  spec arrived = recent[..max(0, recent.size - before.delay)]
   proof_only(if are_within(arrived, settings.min_variation) { identical(running.model(), before) })
 }
 

@@ -144,7 +144,10 @@ pub fn Regulator.step(edit self, setpoint: F64, reading: F64) -> Output fails St
 
   // Learning freezes while the commands that were really applied hardly vary.
   claim identical(@learner.gate.recent, commands[max(0, commands.size - @learner.gate.window)..])
-  claim if succeeds and @learner.gate.is_quiet() and not @is_paused() { result.learning == :frozen }
+  claim if succeeds and @learner.gate.is_quiet(old @learner.model.delay) and not @is_paused() {
+    result.learning == :frozen
+  }
+
   claim (succeeds and result.learning == :learned) or identical(@model(), (old self).model())
 
   // Only the user starts or ends a pause, and every step in one says so and makes no redesign.
@@ -292,7 +295,7 @@ internal spec fn Regulator.follows(self, settings: Settings) -> Bool {
     and identical(@feedback.limits, settings.commands)
     and identical(@learner.gate.min_variation, settings.min_variation)
     and @learner.gate.window == settings.window()
-    and @learner.gate.delay == settings.guess.delay
+    and @learner.evidence.delays == settings.delay_range()
     and identical(@feedback.pole, pole)
     and identical(@tuner.needs.pole, pole)
     and identical(@tuner.needs.plausible_step, settings.plausible_step)

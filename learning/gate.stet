@@ -9,8 +9,6 @@ pub type Gate {
   pub readonly min_variation: F64,
   // How many commands are judged together, and how long a disturbance takes to pass.
   pub readonly window: Samples,
-  // The last this many commands haven't reached the process yet.
-  pub readonly delay: Size,
   // The last `window` commands, oldest first.
   pub readonly recent: List<F64> = [],
   was_varied: Bool = false,
@@ -20,10 +18,10 @@ pub type Gate {
   pub readonly calm_for: Samples,
 }
 
-pub fn Gate.new(min_variation: F64, window: Samples, delay: Size) -> Gate {
+pub fn Gate.new(min_variation: F64, window: Samples) -> Gate {
   claim identical(result.min_variation, min_variation) and result.window == window
 
-  Gate { min_variation, window, delay, calm_for: window }
+  Gate { min_variation, window, calm_for: window }
 }
 
 // Notes that the user has asked for a move.
@@ -32,12 +30,13 @@ pub fn Gate.prompt(edit self) { @prompted_for = @window }
 // Notes that the next samples will show something other than what the commands did.
 pub fn Gate.disturb(edit self) { @calm_for = 0 }
 
-// Takes the command that the process was given since the last sample, and judges this sample.
-pub fn Gate.judge(edit self, command: F64) -> Verdict {
+// Takes the command that the process was given since the last sample, and judges this sample. The
+// last `delay` commands haven't reached the process yet.
+pub fn Gate.judge(edit self, command: F64, delay: Size) -> Verdict {
   spec all = old @recent + [command]
 
   claim identical(@recent, all[max(0, all.size - @window)..])
-  claim if @is_quiet() { result == :too_little_variation }
+  claim if @is_quiet(delay) { result == :too_little_variation }
 
   @recent.push(command)
   if @recent.size > @window { @recent.remove_range(0, @recent.size - @window) }
@@ -53,17 +52,17 @@ pub fn Gate.judge(edit self, command: F64) -> Verdict {
   if @prompted_for > 0 { @prompted_for -= 1 }
 
   // Until a move has arrived, the readings have nothing in them but noise.
-  if not (is_varied and spans(@arrived(), @min_variation)) { return :too_little_variation }
+  if not (is_varied and spans(@arrived(delay), @min_variation)) { return :too_little_variation }
   if is_disturbed { :disturbed } else { :open }
 }
 
 // The recent commands that have reached the process.
-pub fn Gate.arrived(self) -> [F64] { @recent[..max(0, @recent.size - @delay)] }
+pub fn Gate.arrived(self, delay: Size) -> [F64] { @recent[..max(0, @recent.size - delay)] }
 
 // No two of those are as far apart as the user's threshold.
-pub spec fn Gate.is_quiet(self) -> Bool {
-  every a in @arrived() {
-    every b in @arrived() { a - b < @min_variation }
+pub spec fn Gate.is_quiet(self, delay: Size) -> Bool {
+  every a in @arrived(delay) {
+    every b in @arrived(delay) { a - b < @min_variation }
   }
 }
 

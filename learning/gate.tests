@@ -1,8 +1,8 @@
 // Has a letter for each verdict: o is open, d is disturbed, and a dot is too little variation.
-fn verdicts(edit gate: Gate, commands: [F64]) -> Text {
+fn verdicts(edit gate: Gate, commands: [F64], delay: Size = 0) -> Text {
   var letters = ""
   for command in commands {
-    letters.push(match gate.judge(command) {
+    letters.push(match gate.judge(command, delay) {
       :open => 'o'
       :disturbed => 'd'
       :too_little_variation => '.'
@@ -13,7 +13,7 @@ fn verdicts(edit gate: Gate, commands: [F64]) -> Text {
 }
 
 fn resting_gate() -> Gate {
-  var gate = Gate(1.0, 3, 0)
+  var gate = Gate(1.0, 3)
   expect verdicts(edit gate, [5.0, 5.0, 5.0]) == "..."
   gate
 }
@@ -44,15 +44,15 @@ test "a prompt doesn't cut a disturbance short" {
 }
 
 test "a steady ramp is too little variation, unless it was asked for" {
-  var gate = Gate(1.0, 3, 0)
+  var gate = Gate(1.0, 3)
   expect verdicts(edit gate, [0.0, 10.0, 20.0, 30.0, 40.0]) == "....."
   gate.prompt()
   expect verdicts(edit gate, [50.0, 60.0, 70.0, 80.0]) == "ooo."
 }
 
 test "a move opens the gate only once the delay has passed" {
-  var gate = Gate(1.0, 5, 2)
-  expect verdicts(edit gate, [5.0, 5.0, 5.0, 5.0, 5.0]) == "....."
+  var gate = Gate(1.0, 5)
+  expect verdicts(edit gate, [5.0, 5.0, 5.0, 5.0, 5.0], 2) == "....."
   gate.prompt()
-  expect verdicts(edit gate, [9.0, 9.0, 9.0, 9.0, 9.0]) == "..oo."
+  expect verdicts(edit gate, [9.0, 9.0, 9.0, 9.0, 9.0], 2) == "..oo."
 }

@@ -2,6 +2,7 @@
 import ../control/delay_range { DelayRange }
 import ../control/model { Model }
 import ../numeric/polynomial { longest_time_constant, pole_of }
+import ./candidates { Candidates }
 import ./evidence { Evidence }
 import ./gate { Gate, Verdict }
 import ./least_squares { Fit }
@@ -31,17 +32,17 @@ pub type Learning =
 
 pub type Learner {
   pub readonly model: Model,
-  pub readonly fit: Fit,
+  pub readonly candidates: Candidates,
   pub readonly gate: Gate,
-  evidence: Evidence,
+  pub readonly evidence: Evidence,
   // How many more samples the fit needs before it replaces the guess.
   warm_up: F64,
   // Setting this does nothing until the next sample, so it can be set and cleared freely before
   // that.
   pub is_paused: Bool = false,
 }
-  claim @fit.weights.size == @model.order() + @model.command_weights.size
-  claim @evidence.cause_count() == @fit.weights.size and @evidence.delays.has(@model.delay)
+  claim @evidence.cause_count() == @model.order() + @model.command_weights.size
+  claim @candidates.suit(@evidence) and @evidence.delays.has(@model.delay)
 
 // `time_constant` is the chosen response's. It and `memory` are in samples.
 pub fn Learner.new(
@@ -59,10 +60,11 @@ pub fn Learner.new(
   window = settling + guess.order() + delays.longest + guess.command_weights.size
   forgetting = pole_of(memory else (default_memory_in_windows * F64(window)))
   weights = guess.reading_weights + guess.command_weights
+  fit = Fit(weights, first_variances(guess, min_variation / F64(window)), forgetting)
   Learner {
     model: guess,
-    fit: Fit(weights, first_variances(guess, min_variation / F64(window)), forgetting),
-    gate: Gate(min_variation, window, guess.delay),
+    candidates: Candidates(fit, delays),
+    gate: Gate(min_variation, window),
     evidence: Evidence(guess, delays, time_constant),
     warm_up: if guess.order() > 1 { warm_up_in_time_constants * time_constant } else { 0.0 },
   }
@@ -85,10 +87,10 @@ pub fn Learner.prompt(edit self) { @gate.prompt() }
 // Takes the command that the process has had since the last sample, and the reading that followed.
 pub fn Learner.observe(edit self, command: F64, reading: F64) -> Learning {
   claim (result == :paused) == @is_paused
-  claim if @gate.is_quiet() and not @is_paused { result == :frozen }
+  claim if @gate.is_quiet(old @model.delay) and not @is_paused { result == :frozen }
   claim result == :learned or identical(@model, old @model)
   claim result == :learned
-    or identical(@fit, old @fit)
+    or identical(@candidates, old @candidates)
     or (result == :waiting and old @warm_up > 0.0)
 
   if not @evidence.is_continuous { @gate.disturb() }
@@ -112,7 +114,7 @@ pub fn Learner.miss(edit self, command: F64) {
 // What a pause was for lingers in the readings, so it's waited out like a change of load. Each
 // paused sample, missed or not, starts that wait again from the sample after it.
 fn Learner.judge(edit self, command: F64) -> Verdict {
-  verdict = @gate.judge(command)
+  verdict = @gate.judge(command, @model.delay)
   if @is_paused { @gate.disturb() }
   verdict
 }
@@ -125,14 +127,16 @@ fn Learner.trust(self) -> F64 {
 }
 
 fn Learner.refit(edit self) -> Learning {
-  @fit = @fit.refined(@evidence.causes(@model.delay), @evidence.effect()) else return :overflowed
+  if not @candidates.refine(@evidence) { return :overflowed }
   if @warm_up > 0.0 {
     @warm_up -= 1.0
     return :waiting
   }
 
   order = @model.order()
-  @model.reading_weights = copy @fit.weights[..order]
-  @model.command_weights = copy @fit.weights[order..]
+  @model.delay = @candidates.best_delay(@model.delay)
+  weights = @candidates.fit(@model.delay).weights
+  @model.reading_weights = copy weights[..order]
+  @model.command_weights = copy weights[order..]
   :learned
 }

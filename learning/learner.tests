@@ -46,7 +46,7 @@ test "under a steady command, no reading changes the fit" (readings: List<F64>) 
   var learner = learner_for(Kind.slow.model())
   before = copy learner
   for reading in readings { expect learner.observe(2.0, reading) == :frozen }
-  expect learner.model == before.model and learner.fit == before.fit
+  expect learner.model == before.model and learner.candidates == before.candidates
 }
 
 test "a sample that overflows leaves the model alone" {

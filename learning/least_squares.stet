@@ -4,6 +4,9 @@ import math
 
 pub type Fit {
   pub readonly weights: List<F64>,
+  // The sum of the squared errors that those weights leave in the samples, each by its importance,
+  // plus what it costs to depart from the guess. It can overflow while the weights are still good.
+  pub readonly misfit: F64 = 0.0,
   // What each new sample multiplies the importance of all the earlier ones by.
   forgetting: F64,
   columns: List<Column>,
@@ -42,16 +45,18 @@ pub fn Fit.refined(self, inputs: [F64], output: F64) -> Fit? {
   claim if result is some(next) { next.weights.size == @weights.size }
 
   var next = copy self
-  gains = next.shrink_covariance(inputs)
+  (gains, error_variance) = next.shrink_covariance(inputs)
   error = output - math.dot(@weights, inputs)
   for index, gain in gains { next.weights[index] += gain * error }
+  next.misfit = @forgetting * (@misfit + error * (error / error_variance))
   if next.is_sound() { next } else { none }
 }
 
-// Returns how far each weight should move for each unit of the sample's error.
-fn Fit.shrink_covariance(edit self, inputs: [F64]) -> List<F64> {
+// Returns how far each weight should move for each unit of the sample's error, and how large
+// that error's variance was expected to be.
+fn Fit.shrink_covariance(edit self, inputs: [F64]) -> (List<F64>, F64) {
   require inputs.size == @weights.size
-  claim result.size == inputs.size
+  claim result.0.size == inputs.size
 
   var gains = List<F64>(), error_variance = @forgetting
   for index, input in inputs {
@@ -71,7 +76,7 @@ fn Fit.shrink_covariance(edit self, inputs: [F64]) -> List<F64> {
     error_variance = widened
   }
 
-  gains.map(gain => gain / error_variance)
+  (gains.map(gain => gain / error_variance), error_variance)
 }
 
 // A variance of 0 would fix its weight for good.

@@ -37,6 +37,14 @@ test "one sample at a time gives the same fit as all at once" (seed: Int) {
     fit = fit.refined(row.inputs, row.output) else panic("these are small numbers")
     rows.push(row)
     expect are_near(fit.weights, batch_fit(rows, 100.0, forgetting), 1e-9)
+
+    errors = faded_sum(
+      rows,
+      forgetting,
+      each => (each.output - math.dot(fit.weights, each.inputs)).powi(2),
+    )
+    departure = forgetting.powi(rows.size) * math.dot(fit.weights, fit.weights) / 100.0
+    expect fit.misfit.is_near(errors + departure, 1e-9)
   }
 }
 

@@ -86,3 +86,87 @@ test "a gap is bridged by a sloping line for as long as the longest delay calls 
   for _ in 0..gap { expect running.step(100.0, F64.nan()) fails :bad_reading(_) }
   expect (running.step(105.0, 105.0).command == 40.0) == (gap > longest_gap)
 }
+
+// The mean distance of the true reading from the setpoint, over samples 2,000 to 2,999.
+fn Trial.error(self) -> F64 {
+  var total = 0.0
+  for sample in 2000..3000 { total += (@readings[sample] - @setpoint(sample)).abs() }
+  total / 1000.0
+}
+
+// Runs all 3,000 samples, with a process that turns into `changed` at sample 500.
+fn Trial.run_with_change(edit self, changed: Model) {
+  @run_to(500)
+  @process.truth = changed
+  @run_to(3000)
+}
+
+fn Trial.delays(self) -> (Size, Size) {
+  (@regulator.model().delay, @regulator.controller().model.delay)
+}
+
+test "the response comes back after the oven's delay changes" {
+  (delay, limit) = each((4, 0.80), (14, 1.35), (20, 1.68))
+  var trial = Trial()
+  trial.run_with_change(oven(delay))
+  expect trial.error() < limit and trial.delays() == (delay, delay)
+}
+
+test "a wrong delay and a wrong gain are learned together" {
+  var trial = Trial()
+  trial.process.truth = oven(16, gain: 4.0)
+  trial.run_to(3000)
+  expect trial.error() < 1.46 and trial.regulator.model().delay == 16
+  expect trial.regulator.model().step_response(10_000).is_near(4.0, 0.08)
+}
+
+test "a change of delay is followed with two lags, and with an integrator" {
+  (guess, delay, limit) =
+    each((Model.lags(2.0, [30.0, 8.0], 4), 12, 1.79), (Model.integrator(0.05, 10), 16, 1.46))
+  var trial = Trial(settings_with(guess))
+  trial.run_with_change(Model { ..guess, delay })
+  expect trial.error() < limit
+}
+
+test "noise doesn't spoil the response of a good guess" {
+  var trial = Trial()
+  trial.noise = 0.05
+  trial.rng = random.new(each(0..20))
+  trial.run_to(3000)
+  expect trial.error() < 1.13 and trial.readings.all(reading => 99.5 <= reading <= 110.5)
+}
+
+test "a new delay isn't learned at a steady setpoint" {
+  var trial = Trial()
+  trial.rise = 0.0
+  trial.run_with_change(oven(14))
+  expect trial.outputs.all(output => output.learning == :frozen and output.model == oven())
+}
+
+test "nor is it learned in a pause" {
+  var trial = Trial()
+  trial.run_to(400)
+  trial.regulator.pause_learning()
+  trial.run_with_change(oven(14))
+  expect trial.outputs.all(output => output.model.delay == 10) and trial.delays() == (10, 10)
+}
+
+test "a new delay reaches the commands only by a redesign" {
+  var trial = Trial(Settings { ..settings_with(), redesign_interval: 1_000_000 })
+  var twin = Trial(Settings { ..settings_with(delays: none), redesign_interval: 1_000_000 })
+  trial.run_with_change(oven(4))
+  twin.run_with_change(oven(4))
+  expect trial.delays() == (4, 10)
+  for sample, output in trial.outputs {
+    expect output.command.is_near(twin.outputs[sample].command, 1e-6)
+  }
+}
+
+test "a range of just the guess's delay changes no output" {
+  var trial = Trial(settings_with(delays: DelayRange(10, 10)))
+  var twin = Trial(settings_with(delays: none))
+  changed = oven(each(4, 14, 20))
+  trial.run_with_change(changed)
+  twin.run_with_change(changed)
+  expect trial.outputs == twin.outputs
+}
