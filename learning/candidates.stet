@@ -4,13 +4,27 @@ import ../control/delay_range { DelayRange }
 import ./evidence { Evidence }
 import ./least_squares { Fit }
 
-// Another delay has to leave less than this share of the present one's misfit.
-const clear_gain = 0.9
+// However many samples there have been, another delay has to leave less than this share of the
+// present one's misfit, so that the model doesn't flit between two that are about as good.
+const largest_share = 0.9
+
+// Smoothed noise wanders slowly, so some delay will fit a short run of it by luck. Over this long,
+// another delay has to cut the misfit by a factor of e, and over half as long by that twice over.
+const luck_in_time_constants = 2.0
+
+// A gain of less than this share of all that there is to explain may be mere rounding.
+const rounding_share = 1e-12
 
 pub type Candidates {
   pub readonly delays: DelayRange,
   // The shortest delay's is first.
   fits: List<Fit>,
+  forgetting: F64,
+  luck_in_samples: F64,
+  // How many samples have been learned from, and the sum of their effects' squares. Both fade as
+  // the misfits do.
+  sample_count: F64 = 0.0,
+  squared_effects: F64 = 0.0,
 }
   claim @fits.size == @delays.longest - @delays.shortest + 1
 
@@ -19,10 +33,16 @@ pub spec fn Candidates.suit(self, evidence: Evidence) -> Bool {
   @delays == evidence.delays and every fit in @fits { fit.weights.size == evidence.cause_count() }
 }
 
-pub fn Candidates.new(first: Fit, delays: DelayRange) -> Candidates {
+// Each delay starts from `first`. `time_constant` is the chosen response's.
+pub fn Candidates.new(first: Fit, delays: DelayRange, time_constant: F64) -> Candidates {
   require delays.shortest <= delays.longest
 
-  Candidates { delays, fits: List.filled(delays.longest - delays.shortest + 1, first) }
+  Candidates {
+    delays,
+    fits: List.filled(delays.longest - delays.shortest + 1, first),
+    forgetting: first.forgetting,
+    luck_in_samples: luck_in_time_constants * time_constant,
+  }
 }
 
 pub fn Candidates.fit(self, delay: Size) -> read Fit {
@@ -42,17 +62,21 @@ pub fn Candidates.refine(edit self, evidence: Evidence) -> Bool {
   for index, fit in @fits {
     next =
       fit.refined(evidence.causes(@delays.shortest + index), evidence.effect()) else return false
-
-    // An infinite misfit would never fade, which matters only if there's a delay to choose.
-    if @fits.size > 1 and not next.misfit.is_finite() { return false }
     refined.push(next)
   }
 
+  // An infinite sum would never fade, which matters only if there's a delay to choose.
+  squared_effects = @forgetting * @squared_effects + evidence.effect().powi(2)
+  can_compare = squared_effects.is_finite() and refined.all(fit => fit.misfit.is_finite())
+  if refined.size > 1 and not can_compare { return false }
+
   @fits = refined
+  @sample_count = @forgetting * @sample_count + 1.0
+  @squared_effects = squared_effects
   true
 }
 
-// The delay that best explains the samples, unless it's hardly better than the present one.
+// The delay that best explains the samples, unless it isn't clearly better than the present one.
 pub fn Candidates.best_delay(self, present: Size) -> Size {
   require @delays.has(present)
   claim @delays.has(result)
@@ -62,5 +86,14 @@ pub fn Candidates.best_delay(self, present: Size) -> Size {
     if @fit(delay).misfit < @fit(best).misfit { best = delay }
   }
 
-  if @fit(best).misfit < clear_gain * @fit(present).misfit { best } else { present }
+  if best != present and @is_clear_gain(@fit(present).misfit, @fit(best).misfit) {
+    best
+  } else {
+    present
+  }
+}
+
+fn Candidates.is_clear_gain(self, before: F64, after: F64) -> Bool {
+  share = min(largest_share, (-@luck_in_samples / @sample_count).exp())
+  after < share * before and before - after > rounding_share * @squared_effects
 }

@@ -57,13 +57,17 @@ pub fn Learner.new(
   claim identical(result.gate.min_variation, min_variation)
 
   settling = (window_in_time_constants * time_constant).ceil().to_int() else never
-  window = settling + guess.order() + delays.longest + guess.command_weights.size
+  undelayed_window = settling + guess.order() + guess.command_weights.size
+  window = undelayed_window + delays.longest
   forgetting = pole_of(memory else (default_memory_in_windows * F64(window)))
   weights = guess.reading_weights + guess.command_weights
-  fit = Fit(weights, first_variances(guess, min_variation / F64(window)), forgetting)
+
+  // This goes by the guess's own delay, or a wide range would let noise outweigh the guess sooner.
+  least_change = min_variation / F64(undelayed_window + guess.delay)
+  fit = Fit(weights, first_variances(guess, least_change), forgetting)
   Learner {
     model: guess,
-    candidates: Candidates(fit, delays),
+    candidates: Candidates(fit, delays, time_constant),
     gate: Gate(min_variation, window),
     evidence: Evidence(guess, delays, time_constant),
     warm_up: if guess.order() > 1 { warm_up_in_time_constants * time_constant } else { 0.0 },

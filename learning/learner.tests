@@ -42,6 +42,29 @@ test "a change is followed, unless the memory is endless" {
   expect has_found(learner, process.truth) == follows
 }
 
+test "a tie keeps the delay, though rounding may favor another" {
+  // Commands that repeat every 4 samples can't tell a delay of 10 from one of 6 or 14.
+  var process = Process { truth: Model.lags(1.0, [each(3.0, 7.0, 20.0)], delay: 10) }
+  var learner = Learner(process.truth, DelayRange(2, 20), 2.0, 0.01, 20.0)
+  for sample in 0..3000 {
+    command = [0.3, 1.7, -0.9, 0.1][sample % 4]
+    process.apply(command)
+    learning = learner.observe(command, process.reading())
+    expect learner.model.delay == 10 and (sample < 100 or learning == :learned)
+  }
+}
+
+test "a misfit that overflows leaves a sample out, but only if there's a delay to choose" {
+  (delays, learning) =
+    each((DelayRange(0, 0), Learning.learned), (DelayRange(0, 3), Learning.overflowed))
+  var process = Process { truth: Kind.slow.model() }
+  var learner = Learner(process.truth, delays, 8.0, 0.01, none)
+  shake(edit learner, edit process, 100)
+  before = copy learner.candidates
+  expect learner.observe(1.0, 1e200) == learning
+  expect (learner.candidates == before) == (learning == :overflowed)
+}
+
 test "under a steady command, no reading changes the fit" (readings: List<F64>) {
   var learner = learner_for(Kind.slow.model())
   before = copy learner

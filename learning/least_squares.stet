@@ -8,7 +8,7 @@ pub type Fit {
   // plus what it costs to depart from the guess. It can overflow while the weights are still good.
   pub readonly misfit: F64 = 0.0,
   // What each new sample multiplies the importance of all the earlier ones by.
-  forgetting: F64,
+  pub readonly forgetting: F64,
   columns: List<Column>,
 }
   claim @columns.size == @weights.size

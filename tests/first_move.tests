@@ -1,6 +1,6 @@
 // The fit knows least during the first move, so that's when noise could mislead it most.
 import random
-import regulator { Model, Settings }
+import regulator { DelayRange, Model, Settings }
 import ./plant { Plant, settings_for }
 
 test "noise isn't learned from while a move is on its way through the delay" {
@@ -42,5 +42,24 @@ test "a perfect guess keeps its response, if jitter is under a third of min_vari
     // The first move's redesigns come from a fit of only part of a move.
     expect rig.departure() < 0.1
     expect rig.departure() < 0.03
+  }
+}
+
+test "nor does that much noise move a perfect guess's delay, or spoil its response" {
+  var rng = random.new(each(0..60))
+  lags = List.filled_by(1 + rng.below(3), _ => 2.0 + 18.0 * rng.float())
+  delay = rng.below(40)
+  settings = Settings {
+    ..settings_for(Model.lags(1.0, lags, delay)),
+    delays: DelayRange(rng.between(0, delay), delay + rng.below(25)),
+  }
+
+  var rig = Plant(settings.guess, settings)
+  rig.rng = rng
+  rig.noise = noise_for_jitter(0.3 * settings.min_variation, settings)
+  rig.run(0.0)
+  for limit in [0.1, 0.03] {
+    expect rig.departure() < limit
+    expect rig.outputs.all(output => output.model.delay == delay)
   }
 }
