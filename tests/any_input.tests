@@ -1,5 +1,5 @@
 // The rules, as a caller can see them, under inputs that no real process would give.
-import regulator { Range, Regulator, Settings }
+import regulator { DelayRange, Range, Regulator, Settings }
 import ../helpers { Kind }
 import ./plant { settings_for }
 
@@ -7,8 +7,12 @@ type Call = ordinary(i8, i8) | wild(F64, F64) | override(F64) | pause | resume
 type Interval = Int where 1 <= it <= 6
 
 test "the rules hold through any calls" (kind: Kind, interval: Interval, calls: List<Call>) {
+  delay = kind.model().delay
+  delays = each(none, DelayRange(delay / 2, delay + 3))
+  allowed = delays else DelayRange(delay, delay)
   settings = Settings {
     ..settings_for(kind.model()),
+    delays,
     readings: Range(-8e307, 8e307),
     redesign_interval: interval,
   }
@@ -42,6 +46,7 @@ test "the rules hold through any calls" (kind: Kind, interval: Interval, calls: 
     }
 
     expect settings.commands.has(output.command) and output.model.is_finite()
+    expect allowed.has(output.model.delay) and allowed.has(running.controller().model.delay)
     expect (output.learning == :paused) == is_paused
     if is_paused { expect output.redesign == :not_due }
     if output.learning != :learned { expect output.model == before.model() }
@@ -59,7 +64,8 @@ test "settings that are accepted can be run" (
   min_variation: F64,
   memory: F64?,
 ) {
-  settings = Settings { ..settings_for(kind.model()), time_constant, min_variation, memory }
+  delays = each(none, DelayRange(0, 8))
+  settings = Settings { ..settings_for(kind.model()), time_constant, min_variation, memory, delays }
   var running = Regulator(settings, 0.0) catch _ { return }
   for sample in 0..60 {
     output = running.step(F64(sample % 7), F64(sample % 5))

@@ -170,3 +170,42 @@ test "a range of just the guess's delay changes no output" {
   twin.run_with_change(changed)
   expect trial.outputs == twin.outputs
 }
+
+test "any delay of the range is found, even at the ends of the widest one" {
+  (from, to) = each((10, 0), (10, 100), (100, 0), (90, 45))
+  var trial = Trial(settings_with(oven(from), DelayRange(0, 100)))
+  trial.noise = each(0.0, 0.05)
+  trial.run_with_change(oven(to))
+
+  // A step of 10 leaves an error of 105 in all, plus 10 for each sample of delay, every 200
+  // samples.
+  best = (105.0 + 10.0 * F64(to)) / 200.0
+  expect trial.error() < 1.1 * best and trial.delays() == (to, to)
+}
+
+test "a delay just outside the range gets the nearest end, and none gets out of the range" {
+  (delay, nearest) = each((7, 8), (13, 12), (0, none), (40, none))
+  var trial = Trial(settings_with(delays: DelayRange(8, 12)))
+  trial.run_with_change(oven(delay))
+  expect trial.outputs.all(output => 8 <= output.model.delay <= 12)
+  if nearest is some(end) { expect trial.delays() == (end, end) }
+}
+
+test "if a new delay's redesign is rejected, the model keeps it and the controller keeps its own" {
+  // The sensitivity grows with the delay.
+  limit = Regulator(settings_with(), 40.0).controller().sensitivity + 0.01
+  var trial = Trial(Settings { ..settings_with(), max_sensitivity: limit })
+  trial.process.truth = oven(13)
+  trial.run_to(3000)
+  expect trial.regulator.rejection() is some(:fragile(_))
+  expect trial.regulator.model().delay == 13 and trial.regulator.controller().model.delay < 13
+  expect trial.readings[2999].is_near(100.0, 0.1)
+}
+
+test "a move counts once it has come through a delay that was learned" {
+  delay = each(4, 20)
+  var trial = Trial()
+  trial.run_with_change(oven(delay))
+  expect trial.outputs[2800..=2800 + delay].all(output => output.learning == :frozen)
+  expect trial.outputs[2801 + delay].learning == :learned
+}

@@ -1,6 +1,6 @@
 // The whole regulator, in charge of simulated processes.
 import random
-import regulator { Model, Range, Settings }
+import regulator { DelayRange, Model, Range, Settings }
 import ../helpers { Kind }
 import ./plant { Plant, settings_for, with_gain }
 
@@ -36,6 +36,15 @@ test "the chosen response comes back after the process's lag changes" {
   var rig = tuned(Model.lags(1.0, [20.0]))
   rig.process.truth = Model.lags(1.0, [each(3.0, 80.0)])
   rig.cycle(6)
+  expect rig.departure() < 0.02
+}
+
+test "the chosen response comes back after the process's delay changes within its range" {
+  guess = Model { ..each(Kind.all).model(), delay: 4 }
+  var rig = Plant(guess, Settings { ..settings_for(guess), delays: DelayRange(0, 8) })
+  rig.cycle(2)
+  rig.process.truth.delay = each(1, 7)
+  rig.cycle(8)
   expect rig.departure() < 0.02
 }
 
