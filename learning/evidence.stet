@@ -102,12 +102,21 @@ pub fn Evidence.add(edit self, command: F64, reading: F64, trust: F64) {
 }
 
 fn Evidence.smooth_latest_equation(edit self, trust: F64) {
-  terms = changes(@readings.newest_first) + changes(@commands.newest_first[@delays.shortest..])
-  for index, term in terms { @terms[index] = @smoothers[index].smooth(trust * term) }
+  reading_terms = @readings.size() - 1
+  for index in 0..@terms.size {
+    term = if index < reading_terms {
+      change(@readings, index)
+    } else {
+      change(@commands, @delays.shortest + index - reading_terms)
+    }
+
+    @terms[index] = @smoothers[index].smooth(trust * term)
+  }
 }
 
-fn changes(newest_first: [F64]) -> List<F64> {
-  require newest_first.size >= 1
+// How much a signal changed, `age` samples ago.
+fn change(signal: History, age: Int) -> F64 {
+  require 0 <= age < signal.size() - 1
 
-  List.filled_by(newest_first.size - 1, age => newest_first[age] - newest_first[age + 1])
+  signal.newest_first[age] - signal.newest_first[age + 1]
 }
