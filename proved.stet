@@ -1,7 +1,7 @@
 // Rules about a regulator's whole life, in terms of the settings that it was given. Each function
 // makes any calls at all, and its claim says what holds. They're only here for their proofs.
 import ./control/feedback { Sample }
-import ./regulator { Regulator, Settings }
+import ./regulator { Model, Regulator, Settings }
 
 pub type Call = step(F64, F64) | override(F64) | pause | resume
 
@@ -14,6 +14,15 @@ pub fn after_any_calls(settings: Settings, command: F64, calls: [Call]) -> Regul
   claim if succeeds { settings.plausible_step.allows(result.controller().model) }
   claim if succeeds { result.controller().condition <= settings.max_condition }
   claim if succeeds { result.controller().sensitivity <= settings.max_sensitivity }
+  claim if succeeds {
+    has_allowed_delay(result.model(), settings)
+      and has_allowed_delay(result.controller().model, settings)
+  }
+
+  claim if succeeds {
+    result.model().reading_weights.size == settings.guess.reading_weights.size
+      and result.model().command_weights.size == settings.guess.command_weights.size
+  }
 
   var running = Regulator(settings, command)
   for call in calls {
@@ -26,6 +35,14 @@ pub fn after_any_calls(settings: Settings, command: F64, calls: [Call]) -> Regul
   }
 
   running
+}
+
+spec fn has_allowed_delay(model: Model, settings: Settings) -> Bool {
+  if settings.delays is some(delays) {
+    delays.shortest <= model.delay <= delays.longest
+  } else {
+    model.delay == settings.guess.delay
+  }
 }
 
 // Returns the number of each sample that reported a redesign, whether accepted or rejected. The
@@ -100,8 +117,8 @@ pub fn redesigns_come_when_due(settings: Settings, command: F64, calls: [Call]) 
 }
 
 // After any calls, a step leaves the model alone if no two of the last window's commands were
-// `min_variation` apart, whatever is still on its way through the delay. This keeps its own record
-// of what the actuator had in each sample.
+// `min_variation` apart, whatever is still on its way through the delay that the model has before
+// that step. This keeps its own record of what the actuator had in each sample.
 pub fn quiet_commands_freeze_the_model(
   settings: Settings,
   command: F64,

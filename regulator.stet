@@ -61,10 +61,13 @@ BadCommand is Shown {
 }
 
 pub type Regulator { readings: Range, feedback: Feedback, learner: Learner, tuner: Tuner }
-  // The feedback can run the controller in charge, and any that's designed for the latest fit.
-  claim @feedback.suits(@tuner.controller.model) and @feedback.suits(@learner.model)
+  // The feedback can run the controller in charge, and any that's designed for a later fit.
+  claim @feedback.suits(@tuner.controller.model)
+  claim @feedback.suits(Model { ..@learner.model, delay: @learner.candidates.delays.longest })
+  claim @learner.candidates.delays.has(@tuner.controller.model.delay)
   // No redesign is of a size that would hang the caller or run it out of memory.
   claim is_within_limits(@learner.model, @tuner.needs.plausible_step)
+  claim @learner.candidates.delays.longest <= 10_000
 
 // `command` is what the actuator has now. The regulator carries on from there without a jump.
 pub fn Regulator.new(settings: Settings, command: F64) -> Regulator fails SetupError {
@@ -83,6 +86,16 @@ pub fn Regulator.new(settings: Settings, command: F64) -> Regulator fails SetupE
   // A setting that's over its limit is refused before a design is started on it.
   claim if not is_within_limits(settings.guess, settings.plausible_step) { fails :invalid(_) }
   claim before design.design(model, asked) { is_within_limits(model, asked.plausible_step) }
+
+  // A range of delays that breaks a rule is refused, and no other is blamed.
+  spec has_bad_delays = settings.delays is some(given)
+    and not (given.shortest
+      <= settings.guess.delay
+      <= given.longest
+      <= min(10_000, given.shortest + 100))
+
+  claim if has_bad_delays { fails }
+  claim if fails :invalid(:delays) { has_bad_delays }
 
   if settings.first_invalid() is some(setting) { fail :invalid(setting) }
   if not settings.commands.has(command) { fail :invalid(:command) }
@@ -295,7 +308,9 @@ internal spec fn Regulator.follows(self, settings: Settings) -> Bool {
     and identical(@feedback.limits, settings.commands)
     and identical(@learner.gate.min_variation, settings.min_variation)
     and @learner.gate.window == settings.window()
-    and @learner.evidence.delays == settings.delay_range()
+    and @learner.candidates.delays == settings.delay_range()
+    and @learner.model.order() == settings.guess.order()
+    and @learner.model.command_weights.size == settings.guess.command_weights.size
     and identical(@feedback.pole, pole)
     and identical(@tuner.needs.pole, pole)
     and identical(@tuner.needs.plausible_step, settings.plausible_step)

@@ -81,9 +81,17 @@ pub fn Candidates.best_delay(self, present: Size) -> Size {
   require @delays.has(present)
   claim @delays.has(result)
 
+  // A tie keeps the present delay, and a change is to one that no other beats.
+  claim result == present or @fit(result).misfit < @fit(present).misfit
+  claim result == present or every fit in @fits { not (fit.misfit < @fit(result).misfit) }
+
   var best = present
-  for delay in @delays.shortest..=@delays.longest {
-    if @fit(delay).misfit < @fit(best).misfit { best = delay }
+  for index, fit in @fits {
+    // No delay so far beats the best one.
+    invariant @delays.has(best)
+    invariant every earlier in 0..index { not (@fits[earlier].misfit < @fit(best).misfit) }
+
+    if fit.misfit < @fit(best).misfit { best = @delays.shortest + index }
   }
 
   if best != present and @is_clear_gain(@fit(present).misfit, @fit(best).misfit) {

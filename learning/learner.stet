@@ -34,7 +34,7 @@ pub type Learner {
   pub readonly model: Model,
   pub readonly candidates: Candidates,
   pub readonly gate: Gate,
-  pub readonly evidence: Evidence,
+  evidence: Evidence,
   // How many more samples the fit needs before it replaces the guess.
   warm_up: F64,
   // Setting this does nothing until the next sample, so it can be set and cleared freely before
@@ -96,6 +96,14 @@ pub fn Learner.observe(edit self, command: F64, reading: F64) -> Learning {
   claim result == :learned
     or identical(@candidates, old @candidates)
     or (result == :waiting and old @warm_up > 0.0)
+
+  // The weights are the ones that were fitted for the model's own delay.
+  claim if result == :learned {
+    identical(
+      @model.reading_weights + @model.command_weights,
+      @candidates.fit(@model.delay).weights,
+    )
+  }
 
   if not @evidence.is_continuous { @gate.disturb() }
   verdict = @judge(command)
