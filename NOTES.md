@@ -27,6 +27,9 @@ None.
 - With no `delays`, the range is just the guess's delay, and giving that range changes no answer.
 - A `learned` step takes the delay in the range that best explains the samples learned from, as they fade
   by `memory`, with that delay's own weights. A tie or a slight gain keeps the delay that the model has.
+- A gain is slight unless it cuts the squared error by over 10%, and by more than luck or rounding could.
+  That's a factor of e when two time constants of samples have been learned from, and more with fewer.
+- A guess counts for as much with a range as without one.
 - A model is implausible if it predicts a step response outside `plausible_step`, pushes the wrong way in
   the long run, or has a weight that isn't finite.
 - The inputs that have to vary are the commands. Readings that move under a steady command say nothing
@@ -42,8 +45,8 @@ None.
   window. It also waits that long after the first reading, so little is learned from a move at the start.
 - Unless it's paused, it learns from swings that nobody asked for once they outlast that wait, so that
   an unstable loop can recover. It doesn't try to tell them from a load that cycles.
-- A guess of the second order or higher stands until the fit has had two time constants of samples to
-  learn from. Those are reported as `waiting`.
+- A guess of the second order or higher stands, with its delay, until the fit has had two time constants of
+  samples to learn from. Those are reported as `waiting`.
 - For learning, a gap in the readings of up to a quarter of a time constant is bridged by a straight
   line. After a longer one, learning waits for one window.
 - For control, the readings and setpoints in a gap are bridged by a straight line. After a gap of more
@@ -60,4 +63,4 @@ None.
 - A rejected model is still returned, keeps its delay, and goes on learning. The controller in charge keeps
   the delay that it was designed for.
 - If working out a command overflows, the step fails and counts as missed. A sample that overflows the
-  fit is left out of it, and reported as `overflowed`.
+  fit for any delay is left out of them all, and reported as `overflowed`.
