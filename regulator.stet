@@ -88,11 +88,7 @@ pub fn Regulator.new(settings: Settings, command: F64) -> Regulator fails SetupE
   claim before design.design(model, asked) { is_within_limits(model, asked.plausible_step) }
 
   // A range of delays that breaks a rule is refused, and no other is blamed.
-  spec has_bad_delays = settings.delays is some(given)
-    and not (given.shortest
-      <= settings.guess.delay
-      <= given.longest
-      <= min(10_000, given.shortest + 100))
+  spec has_bad_delays = settings.delays is some(given) and not is_allowed(given, settings.guess)
 
   claim if has_bad_delays { fails }
   claim if fails :invalid(:delays) { has_bad_delays }
@@ -299,6 +295,10 @@ pub fn Regulator.rejection(self) -> Rejection? { @tuner.rejection }
 
 spec fn is_within_limits(model: Model, plausible_step: PlausibleStep) -> Bool {
   model.delay <= 10_000 and plausible_step.after <= 1_000_000
+}
+
+spec fn is_allowed(delays: DelayRange, guess: Model) -> Bool {
+  delays.shortest <= guess.delay <= delays.longest <= min(10_000, delays.shortest + 100)
 }
 
 // Whether the regulator's rules are the ones in these settings.
