@@ -1,14 +1,17 @@
 # Notes
 
 ## Open questions about the spec
-None.
+- Should `set_plausible_step` take a step that rules out the model of the controller in charge? The ticket
+  lets the step be narrower and keeps the controller, but an implausible model would then run the process.
+  Rule 1 outranks it, so that call is refused. To move to such a step, widen first and narrow later.
 
 ## Rules that must always hold
 1. A nearly singular or implausible model never gets to run my process. I'm told why, and the last
    accepted controller stays in charge, however long the rejections last. It never goes back to an
-   earlier one.
+   earlier one. So a new plausible step is refused if it would make that controller's model implausible.
 2. While the commands hardly vary, the model doesn't change at all, and that includes its delay.
-3. Redesigns are always at least my chosen number of samples apart, however I pause and resume.
+3. Redesigns are always at least my chosen number of samples apart, however I pause, resume or change
+   the plausible step.
 4. Every command is a real number that my actuator can take.
 5. An accepted controller gives its model, with that model's own delay, the response that I chose, so I
    get that response back after the process changes.
@@ -18,8 +21,11 @@ None.
    and setpoint, it fails only if the command overflows.
 8. While learning is paused, neither the model nor the controller changes, whatever else I call. Nor do
    their delays.
-9. No regulator is ever made with a delay over 10,000 or a `plausible_step.after` over 1,000,000.
+9. No regulator is ever made with a delay over 10,000 or a `plausible_step.after` over 1,000,000, or
+   given such an `after` later.
 10. No model or controller ever has a delay outside `delays`, or with no range, other than the guess's.
+11. Each redesign is judged by the plausible step that's in force at its sample.
+12. A refused `set_plausible_step` makes no difference to anything later.
 
 ## Other rules
 - `delays` has to include the guess's delay, and its longest can be at most 10,000 and at most 100 more
@@ -51,8 +57,13 @@ None.
   line. After a longer one, learning waits for one window.
 - For control, the readings and setpoints in a gap are bridged by a straight line. After a gap of more
   than about a window, they're taken to have been level at their new values.
-- There's no redesign unless the model has learned since the last one. Missed and paused samples count
-  toward the spacing, and it's measured from the latest design, even a rejected one or the first.
+- There's no redesign unless the model has learned since the last one, or that one was rejected and the
+  plausible step has been set since. Missed and paused samples count toward the spacing, and it's measured
+  from the latest design, even a rejected one or the first.
+- Setting the plausible step after a rejection earns one more try, whatever the rejection was for, and even
+  if the step is the same. That try waits for the spacing and for the end of a pause, by rules 3 and 8. It's
+  a redesign like any other, so it starts the spacing again, and also serves for anything learned meanwhile.
+- A new plausible step that's invalid is refused as that, even if it also rules out the controller in charge.
 - A paused sample's command is in the window like any other. Overrides, bad inputs and missed samples
   work as usual in a pause.
 - The window that learning waits after a pause starts with the first step after it, even one that fails.
