@@ -2,6 +2,7 @@
 import random
 import regulator { DelayRange, Model, Output, PlausibleStep, Range, Regulator, Settings }
 import ../helpers { Process }
+import ./trial { Trial }
 
 fn oven(delay: Size = 10, gain: F64 = 2.0) -> Model { Model.lags(gain, [30.0], delay) }
 
@@ -18,39 +19,8 @@ fn settings_with(guess: Model = oven(), delays: DelayRange? = DelayRange(2, 20))
   }
 }
 
-// A process and its regulator, which start at rest with a command of 40 and a reading of 100.
-type Trial {
-  process: Process,
-  regulator: Regulator,
-  // The setpoint is this much over 100 in every other run of 200 samples.
-  rise: F64 = 10.0,
-  // The standard deviation of the sensor's noise.
-  noise: F64 = 0.0,
-  rng: random.Rng = random.new(1),
-  // These have an entry for each sample so far. The readings are the true ones.
-  readings: List<F64> = [],
-  outputs: List<Output> = [],
-}
-
-fn Trial.new(settings: Settings = settings_with()) -> Trial {
-  Trial { process: Process { truth: settings.guess }, regulator: Regulator(settings, 40.0) }
-}
-
-fn Trial.setpoint(self, sample: Int) -> F64 { 100.0 + @rise * F64(sample / 200 % 2) }
-
-// Stops just before the step of sample `end`.
-fn Trial.run_to(edit self, end: Size) {
-  for sample in @outputs.size..end {
-    reading = 100.0 + @process.reading()
-    output = @regulator.step(@setpoint(sample), reading + @noise * @rng.normal())
-    @process.apply(output.command - 40.0)
-    @readings.push(reading)
-    @outputs.push(output)
-  }
-}
-
 test "a move counts once it has come through the model's delay" {
-  var trial = Trial()
+  var trial = Trial(settings_with())
   trial.run_to(212)
   expect trial.outputs[..=210].all(output => output.learning == :frozen)
   expect trial.outputs[211].learning == :learned
@@ -69,7 +39,7 @@ test "the window that's waited after a pause counts the longest delay" {
 }
 
 test "the default memory is two windows that count the longest delay" {
-  var trial = Trial(), twin = Trial(Settings { ..settings_with(), memory: 104.0 })
+  var trial = Trial(settings_with()), twin = Trial(Settings { ..settings_with(), memory: 104.0 })
   trial.process.truth = oven(gain: 3.0)
   twin.process.truth = oven(gain: 3.0)
   trial.run_to(600)
@@ -107,13 +77,13 @@ fn Trial.delays(self) -> (Size, Size) {
 
 test "the response comes back after the oven's delay changes" {
   (delay, limit) = each((4, 0.80), (14, 1.35), (20, 1.68))
-  var trial = Trial()
+  var trial = Trial(settings_with())
   trial.run_with_change(oven(delay))
   expect trial.error() < limit and trial.delays() == (delay, delay)
 }
 
 test "a wrong delay and a wrong gain are learned together" {
-  var trial = Trial()
+  var trial = Trial(settings_with())
   trial.process.truth = oven(16, gain: 4.0)
   trial.run_to(3000)
   expect trial.error() < 1.46 and trial.regulator.model().delay == 16
@@ -129,7 +99,7 @@ test "a change of delay is followed with two lags, and with an integrator" {
 }
 
 test "noise doesn't spoil the response of a good guess" {
-  var trial = Trial()
+  var trial = Trial(settings_with())
   trial.noise = 0.05
   trial.rng = random.new(each(0..20))
   trial.run_to(3000)
@@ -137,14 +107,14 @@ test "noise doesn't spoil the response of a good guess" {
 }
 
 test "a new delay isn't learned at a steady setpoint" {
-  var trial = Trial()
+  var trial = Trial(settings_with())
   trial.rise = 0.0
   trial.run_with_change(oven(14))
   expect trial.outputs.all(output => output.learning == :frozen and output.model == oven())
 }
 
 test "nor is it learned in a pause" {
-  var trial = Trial()
+  var trial = Trial(settings_with())
   trial.run_to(400)
   trial.regulator.pause_learning()
   trial.run_with_change(oven(14))
@@ -204,7 +174,7 @@ test "if a new delay's redesign is rejected, the model keeps it and the controll
 
 test "a move counts once it has come through a delay that was learned" {
   delay = each(4, 20)
-  var trial = Trial()
+  var trial = Trial(settings_with())
   trial.run_with_change(oven(delay))
   expect trial.outputs[2800..=2800 + delay].all(output => output.learning == :frozen)
   expect trial.outputs[2801 + delay].learning == :learned
