@@ -60,6 +60,22 @@ BadCommand is Shown {
   fn text(self) -> Text { "the command {@command} isn't in the range of commands" }
 }
 
+pub type PlausibleStepError =
+  // `Regulator.new` would refuse it as invalid too.
+  | invalid
+  // By the new step, the model of the controller in charge is implausible.
+  | rules_out_controller(Implausibility)
+
+PlausibleStepError is Shown {
+  fn text(self) -> Text {
+    match self {
+      :invalid => "{SetupError.invalid(:plausible_step)}"
+      :rules_out_controller(why) =>
+        "the model of the controller in charge would be implausible, since {why}"
+    }
+  }
+}
+
 pub type Regulator { readings: Range, feedback: Feedback, learner: Learner, tuner: Tuner }
   // The feedback can run the controller in charge, and any that's designed for a later fit.
   claim @feedback.suits(@tuner.controller.model)
@@ -279,6 +295,14 @@ pub fn Regulator.resume_learning(edit self) {
   claim not @is_paused() and @differs_only_in_pause(old self)
 
   @learner.is_paused = false
+}
+
+// Judges every later redesign by this step, which has to allow the model of the controller in
+// charge.
+pub fn Regulator.set_plausible_step(edit self, plausible_step: PlausibleStep)
+    fails PlausibleStepError {
+  if not plausible_step.is_valid() { fail :invalid }
+  @tuner.set_plausible_step(plausible_step) catch why { fail :rules_out_controller(why) }
 }
 
 // The command that the actuator is taken to have now.

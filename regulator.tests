@@ -180,4 +180,6 @@ test "failures read as sentences" {
   expect "{StepError.overflow}" == "the command was too large to work out"
   expect "{SetupError.guess_rejected(:implausible(:step_response(-2.0)))}"
     == "the guess was rejected: the model is implausible, since a unit step would move the reading by -2"
+  expect "{PlausibleStepError.rules_out_controller(:step_response(1.5))}"
+    == "the model of the controller in charge would be implausible, since a unit step would move the reading by 1.5"
 }

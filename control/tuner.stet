@@ -1,6 +1,7 @@
 // Decides when to redesign, and keeps the last controller that was accepted.
 import ./design { Controller, Rejection, Requirements }
 import ./model { Model }
+import ./plausibility { Implausibility, PlausibleStep }
 
 pub type Redesign = not_due | accepted | rejected(Rejection)
 
@@ -58,6 +59,14 @@ pub fn Tuner.tick(edit self, model: Model, has_learned: Bool) -> Redesign {
 
   @rejection = none
   :accepted
+}
+
+// Judges later redesigns by this step. Fails, and changes nothing, if the controller in charge
+// would then be for an implausible model.
+pub fn Tuner.set_plausible_step(edit self, plausible_step: PlausibleStep) fails Implausibility {
+  if plausible_step.objection(@controller.model) is some(why) { fail why }
+
+  @needs.plausible_step = plausible_step
 }
 
 // Moves on by one sample without redesigning. A redesign that's owed waits for a later tick.
