@@ -88,7 +88,7 @@ pub fn redesigns_come_when_due(settings: Settings, command: F64, calls: [Call]) 
   var has_learned = false, is_paused = false
   for call in calls {
     // The regulator's count and its note of what it has learned agree with the caller's own.
-    invariant running.follows(settings) and running.has_learned_since_design() == has_learned
+    invariant running.follows(settings) and running.is_redesign_owed() == has_learned
     invariant wait >= 0 and running.samples_since_design() + wait == settings.redesign_interval
     invariant running.is_paused() == is_paused
 

@@ -91,7 +91,7 @@ pub fn Regulator.new(settings: Settings, command: F64) -> Regulator fails SetupE
     result.follows(settings)
       and result.samples_since_design() == 0
       and result.rejection() is none
-      and not result.has_learned_since_design()
+      and not result.is_redesign_owed()
       and not result.is_paused()
   }
 
@@ -298,7 +298,8 @@ pub fn Regulator.resume_learning(edit self) {
 }
 
 // Judges every later redesign by this step, which has to allow the model of the controller in
-// charge.
+// charge. If the latest redesign was rejected, the present model is tried once more, at the first
+// step that doesn't fail, isn't paused and is `redesign_interval` samples after that redesign.
 pub fn Regulator.set_plausible_step(edit self, plausible_step: PlausibleStep)
     fails PlausibleStepError {
   if not plausible_step.is_valid() { fail :invalid }
@@ -347,7 +348,7 @@ internal spec fn Regulator.samples_since_design(self) -> Int { @tuner.elapsed }
 
 internal spec fn Regulator.recent_commands(self) -> [F64] { @learner.gate.recent }
 
-internal spec fn Regulator.has_learned_since_design(self) -> Bool { @tuner.is_stale }
+internal spec fn Regulator.is_redesign_owed(self) -> Bool { @tuner.is_stale }
 
 internal spec fn Regulator.calm_samples(self) -> Int { @learner.gate.calm_for }
 

@@ -13,7 +13,8 @@ pub type Tuner {
   pub readonly rejection: Rejection? = none,
   // The samples since the latest design, whether or not it was accepted, up to `interval`.
   pub readonly elapsed: Size = 0,
-  // Whether the model has learned since then. If not, a redesign would give the same answer.
+  // Whether a redesign is owed, because the model has learned since then, or the plausible step
+  // has been set since a rejection. If not, one would give the same answer.
   pub readonly is_stale: Bool = false,
 }
   claim @needs.are_met_by(@controller)
@@ -67,6 +68,7 @@ pub fn Tuner.set_plausible_step(edit self, plausible_step: PlausibleStep) fails 
   if plausible_step.objection(@controller.model) is some(why) { fail why }
 
   @needs.plausible_step = plausible_step
+  if @rejection is not none { @is_stale = true }
 }
 
 // Moves on by one sample without redesigning. A redesign that's owed waits for a later tick.

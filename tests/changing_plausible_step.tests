@@ -4,6 +4,7 @@ import ./trial { Trial }
 
 const narrow = PlausibleStep { after: 30, moves: Range(0.8, 2.0) }
 const wide = PlausibleStep { after: 30, moves: Range(0.2, 5.0) }
+const too_narrow = PlausibleStep { after: 30, moves: Range(0.8, 3.0) }
 
 // In 30 samples, a unit step moves it by 0.632 times its gain.
 fn oven(gain: F64) -> Model { Model.lags(gain, [30.0], 2) }
@@ -112,4 +113,116 @@ test "once another controller is in charge, a step can rule out the guess but no
   trial.regulator.set_plausible_step(PlausibleStep { after: 30, moves: Range(3.0, 5.0) })
   trial.run_to(600)
   expect trial.outputs == trial_at(600, start: wide).outputs
+}
+
+test "a wider step gets the rejected model accepted without another move" {
+  var trial = trial_at(390)
+  before = copy trial.regulator
+  trial.regulator.set_plausible_step(wide)
+  expect trial.regulator.rejection() is some(why) and before.rejection() == why
+  expect trial.regulator.controller().model == oven(2.0)
+  expect trial.regulator.model() == before.model() and trial.regulator.command() == before.command()
+
+  trial.run_to(391)
+  expect trial.outputs[390].learning == :frozen and trial.outputs[390].redesign == :accepted
+  expect trial.regulator.rejection() is none
+  expect trial.regulator.controller().model.step_response(10_000).is_near(6.0, 0.06)
+
+  trial.run_to(600)
+  expect trial.redesigns_from(391)[0] == 403
+  expect trial.readings[403].is_near(109.05, 0.02) and trial.readings[412].is_near(103.68, 0.02)
+}
+
+test "a step that still leaves the model out gets it rejected just once more" {
+  var trial = trial_at(390)
+  trial.regulator.set_plausible_step(each(too_narrow, narrow))
+  trial.run_to(600)
+  expect trial.outputs[390].redesign is :rejected(:implausible(:step_response(moved)))
+    and moved.is_near(3.79, 0.01)
+  expect trial.redesigns_from(391)[0] == 403
+
+  twin = trial_at(600)
+  expect trial.outputs.map(output => (output.command, output.model, output.learning))
+    == twin.outputs.map(output => (output.command, output.model, output.learning))
+}
+
+test "the model is judged after the new number of samples" {
+  var trial = trial_at(390)
+  trial.regulator.set_plausible_step(PlausibleStep { after: 10, moves: Range(0.5, 2.0) })
+  trial.run_to(391)
+  expect trial.outputs[390].redesign == :accepted
+  expect trial.outputs[390].model.step_response(10).is_near(1.70, 0.01)
+}
+
+test "the new try outlasts a step that fails" {
+  var trial = trial_at(390)
+  trial.regulator.set_plausible_step(wide)
+  expect trial.regulator.step(110.0, F64.nan()) fails :bad_reading(_)
+  trial.process.apply(trial.regulator.command() - 40.0)
+  expect trial.regulator.step(110.0, 100.0 + trial.process.reading()).redesign == :accepted
+}
+
+test "of several calls, the last one that succeeded counts" {
+  invalid = PlausibleStep { after: 30, moves: Range(-1.0, 5.0) }
+  rules_out_guess = PlausibleStep { after: 30, moves: Range(3.0, 5.0) }
+  (second, in_force) = each((too_narrow, too_narrow), (invalid, wide), (rules_out_guess, wide))
+
+  var trial = trial_at(390), twin = trial_at(390)
+  trial.regulator.set_plausible_step(wide)
+  trial.regulator.set_plausible_step(second) catch _ { expect second != too_narrow }
+  twin.regulator.set_plausible_step(in_force)
+  trial.run_to(600)
+  twin.run_to(600)
+  expect trial.outputs == twin.outputs
+}
+
+test "the new try keeps its distance from the redesigns before and after it" {
+  var trial = trial_at(398)
+  trial.regulator.set_plausible_step(too_narrow)
+  trial.run_to(399)
+  trial.regulator.set_plausible_step(wide)
+  trial.run_to(420)
+  expect trial.redesigns_from(244) == [398, 408, 418]
+  expect trial.outputs[403].learning == :learned and trial.outputs[408].redesign == :accepted
+}
+
+test "a call before every step gets a try in each interval, until one is accepted" {
+  var trial = trial_at(300)
+  for sample in 300..400 {
+    trial.regulator.set_plausible_step(if sample < 325 { too_narrow } else { wide })
+    trial.run_to(sample + 1)
+  }
+
+  expect trial.redesigns_from(244) == [300, 310, 320, 330]
+  expect trial.outputs[330].redesign == :accepted
+}
+
+test "the new try waits for the end of a pause" {
+  var trial = trial_at(300)
+  is_set_first = each(true, false)
+  if is_set_first { trial.regulator.set_plausible_step(wide) }
+  trial.regulator.pause_learning()
+  if not is_set_first { trial.regulator.set_plausible_step(wide) }
+  trial.run_to(350)
+  expect trial.outputs[349].learning == :paused and trial.regulator.controller().model == oven(2.0)
+
+  trial.regulator.resume_learning()
+  trial.run_to(400)
+  expect trial.redesigns_from(244) == [350] and trial.outputs[350].redesign == :accepted
+}
+
+test "a model that another check rejects is still rejected under a wider step" {
+  guess = Regulator(settings_with(narrow), 40.0).controller()
+  var trial =
+    Trial(Settings { ..settings_with(narrow), max_sensitivity: guess.sensitivity * 1.001 })
+  trial.process.truth = Model.lags(6.0, [300.0], 2)
+  trial.run_to(390)
+  trial.regulator.set_plausible_step(wide)
+  trial.run_to(391)
+  expect trial.outputs[390].redesign is :rejected(:fragile(_))
+
+  // Any rejection earns another try.
+  trial.regulator.set_plausible_step(wide)
+  trial.run_to(401)
+  expect trial.outputs[400].redesign is :rejected(:fragile(_))
 }
