@@ -1,9 +1,16 @@
 // The rules, as a caller can see them, under inputs that no real process would give.
-import regulator { DelayRange, Range, Regulator, Settings }
+import regulator { DelayRange, PlausibleStep, Range, Regulator, Settings }
 import ../helpers { Kind }
 import ./plant { settings_for }
 
-type Call = ordinary(i8, i8) | wild(F64, F64) | override(F64) | pause | resume
+type Call =
+  | ordinary(i8, i8)
+  | wild(F64, F64)
+  | override(F64)
+  | set_plausible_step(u8, F64, F64)
+  | pause
+  | resume
+
 type Interval = Int where 1 <= it <= 6
 
 test "the rules hold through any calls" (kind: Kind, interval: Interval, calls: List<Call>) {
@@ -29,6 +36,10 @@ test "the rules hold through any calls" (kind: Kind, interval: Interval, calls: 
       :wild(a, b) => (a, b)
       :override(command) => {
         running.override(command) catch _ { expect not settings.commands.has(command) }
+        continue
+      }
+      :set_plausible_step(after, low, high) => {
+        running.set_plausible_step(PlausibleStep { after, moves: Range(low, high) }) catch _ {}
         continue
       }
       :pause | :resume => {

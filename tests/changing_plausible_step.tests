@@ -1,5 +1,6 @@
 // Changing the plausible step while the regulator runs.
 import regulator { Model, Output, PlausibleStep, Range, Regulator, Settings }
+import ../helpers { Process }
 import ./trial { Trial }
 
 const narrow = PlausibleStep { after: 30, moves: Range(0.8, 2.0) }
@@ -225,4 +226,82 @@ test "a model that another check rejects is still rejected under a wider step" {
   trial.regulator.set_plausible_step(wide)
   trial.run_to(401)
   expect trial.outputs[400].redesign is :rejected(:fragile(_))
+}
+
+type Gain = Int where 1 <= it <= 9
+type Length = Int where 1 <= it <= 80
+type Action = run(Length) | move | miss | set(Gain, Gain) | become(Gain) | pause | resume
+
+// The rules for redesigns, worked out from nothing but what the caller has done and been told.
+data Expected {
+  in_force: PlausibleStep,
+  // The samples until a redesign may come.
+  wait: Int = 10,
+  is_owed: Bool = false,
+  is_rejected: Bool = false,
+  is_paused: Bool = false,
+}
+
+fn Expected.check(edit self, output: Output) {
+  @wait -= 1
+  if output.learning == :learned { @is_owed = true }
+  is_due = @is_owed and @wait <= 0 and not @is_paused
+  expect (output.redesign != :not_due) == is_due
+  if not is_due { return }
+
+  expect (output.redesign is :rejected(:implausible(_))) != is_plausible(output.model, @in_force)
+  @wait = 10
+  @is_owed = false
+  @is_rejected = output.redesign != :accepted
+}
+
+fn is_plausible(model: Model, plausible_step: PlausibleStep) -> Bool {
+  var process = Process { truth: model }
+  for _ in 0..model.delay + plausible_step.after { process.apply(1.0) }
+  plausible_step.moves.has(process.reading())
+}
+
+test "through any calls, redesigns come when they're owed and go by the step in force" (
+  actions: List<Action>,
+) {
+  // It starts just after a rejection.
+  var trial = trial_at(244), expected = Expected { in_force: narrow, is_rejected: true }
+  var setpoint = 110.0
+  for action in actions {
+    match action {
+      :run(samples) => for _ in 0..samples {
+        expected.check(trial.regulator.step(setpoint, 100.0 + trial.process.reading()))
+        trial.process.apply(trial.regulator.command() - 40.0)
+      }
+      :move => setpoint = 210.0 - setpoint
+      :miss => {
+        expect trial.regulator.step(setpoint, F64.nan()) fails :bad_reading(_)
+        trial.process.apply(trial.regulator.command() - 40.0)
+        expected.wait -= 1
+      }
+      :set(low, high) => {
+        given = PlausibleStep { after: 30, moves: Range(F64(low - 1) / 4.0, F64(high)) }
+        is_taken = low > 1 and is_plausible(trial.regulator.controller().model, given)
+        if not is_taken {
+          expect trial.regulator.set_plausible_step(given) fails _
+          continue
+        }
+
+        trial.regulator.set_plausible_step(given)
+        expected.in_force = given
+        if expected.is_rejected { expected.is_owed = true }
+      }
+      :become(gain) => trial.process.truth = oven(F64(gain))
+      :pause | :resume => {
+        expected.is_paused = action is :pause
+        if action is :pause {
+          trial.regulator.pause_learning()
+        } else {
+          trial.regulator.resume_learning()
+        }
+      }
+    }
+
+    expect is_plausible(trial.regulator.controller().model, expected.in_force)
+  }
 }
