@@ -1,40 +1,62 @@
 // Rules about a regulator's whole life, in terms of the settings that it was given. Each function
 // makes any calls at all, and its claim says what holds. They're only here for their proofs.
 import ./control/feedback { Sample }
-import ./regulator { Model, Regulator, Settings }
+import ./regulator { Model, PlausibleStep, Regulator, Settings }
 
-pub type Call = step(F64, F64) | override(F64) | pause | resume
+pub type Call = step(F64, F64) | override(F64) | set_plausible_step(PlausibleStep) | pause | resume
 
-pub fn after_any_calls(settings: Settings, command: F64, calls: [Call]) -> Regulator {
-  claim if succeeds { result.follows(settings) }
+// A regulator, and the plausible step that it was last given and didn't refuse.
+pub data Outcome { regulator: Regulator, plausible_step: PlausibleStep }
+
+pub fn after_any_calls(settings: Settings, command: F64, calls: [Call]) -> Outcome {
   claim if succeeds {
-    settings.commands.low <= result.command() <= settings.commands.high
-  }
-
-  claim if succeeds { settings.plausible_step.allows(result.controller().model) }
-  claim if succeeds { result.controller().condition <= settings.max_condition }
-  claim if succeeds { result.controller().sensitivity <= settings.max_sensitivity }
-  claim if succeeds {
-    has_allowed_delay(result.model(), settings)
-      and has_allowed_delay(result.controller().model, settings)
+    result.regulator.follows(Settings { ..settings, plausible_step: result.plausible_step })
   }
 
   claim if succeeds {
-    result.model().reading_weights.size == settings.guess.reading_weights.size
-      and result.model().command_weights.size == settings.guess.command_weights.size
+    settings.commands.low <= result.regulator.command() <= settings.commands.high
+  }
+
+  claim if succeeds {
+    result.plausible_step.allows(result.regulator.controller().model)
+  }
+
+  claim if succeeds {
+    result.regulator.controller().condition <= settings.max_condition
+  }
+
+  claim if succeeds {
+    result.regulator.controller().sensitivity <= settings.max_sensitivity
+  }
+
+  claim if succeeds {
+    has_allowed_delay(result.regulator.model(), settings)
+      and has_allowed_delay(result.regulator.controller().model, settings)
+  }
+
+  claim if succeeds {
+    result.regulator.model().reading_weights.size == settings.guess.reading_weights.size
+      and result.regulator.model().command_weights.size == settings.guess.command_weights.size
   }
 
   var running = Regulator(settings, command)
+  var plausible_step = settings.plausible_step
   for call in calls {
+    invariant running.follows(Settings { ..settings, plausible_step })
+
     match call {
       :step(setpoint, reading) => _ = running.step(setpoint, reading) catch _ { continue }
       :override(applied) => running.override(applied) catch _ { continue }
+      :set_plausible_step(given) => {
+        running.set_plausible_step(given) catch _ { continue }
+        plausible_step = given
+      }
       :pause => running.pause_learning()
       :resume => running.resume_learning()
     }
   }
 
-  running
+  Outcome { regulator: running, plausible_step }
 }
 
 spec fn has_allowed_delay(model: Model, settings: Settings) -> Bool {
@@ -52,9 +74,11 @@ pub fn design_times(settings: Settings, command: F64, calls: [Call]) -> List<Int
 
   var running = Regulator(settings, command), sample = 0
   var times: List<Int> = [0]
+  var plausible_step = settings.plausible_step
   for call in calls {
     // No call changes the interval, and the regulator's count agrees with the caller's own.
-    invariant running.follows(settings) and are_spaced(times, settings.redesign_interval)
+    invariant running.follows(Settings { ..settings, plausible_step })
+      and are_spaced(times, settings.redesign_interval)
     invariant times.last() is some(latest)
       and running.samples_since_design() == min(sample - latest, settings.redesign_interval)
 
@@ -65,6 +89,10 @@ pub fn design_times(settings: Settings, command: F64, calls: [Call]) -> List<Int
         if output.redesign is not :not_due { times.push(sample) }
       }
       :override(applied) => running.override(applied) catch _ { continue }
+      :set_plausible_step(given) => {
+        running.set_plausible_step(given) catch _ { continue }
+        plausible_step = given
+      }
       :pause => running.pause_learning()
       :resume => running.resume_learning()
     }
@@ -77,31 +105,42 @@ spec fn are_spaced(times: [Int], interval: Int) -> Bool {
   every index in 1..times.size { times[index] - times[index - 1] >= interval }
 }
 
-// A step redesigns exactly when the interval has passed, the model has learned since the last
-// design and learning isn't paused. So the controller is never left behind for longer than the user
+// A step redesigns exactly when the interval has passed, a redesign is owed and learning isn't
+// paused. One is owed once the model has learned since the last design, or the plausible step has
+// been set since a rejection. So the controller is never left behind for longer than the user
 // chose.
 pub fn redesigns_come_when_due(settings: Settings, command: F64, calls: [Call]) -> Bool {
   claim if succeeds { result }
 
   var running = Regulator(settings, command)
   var wait: Int = settings.redesign_interval
-  var has_learned = false, is_paused = false
+  var is_owed = false, is_rejected = false, is_paused = false
+  var plausible_step = settings.plausible_step
   for call in calls {
-    // The regulator's count and its note of what it has learned agree with the caller's own.
-    invariant running.follows(settings) and running.is_redesign_owed() == has_learned
+    // The regulator's count and its note of what it owes agree with the caller's own.
+    invariant running.follows(Settings { ..settings, plausible_step })
+      and running.is_redesign_owed() == is_owed
     invariant wait >= 0 and running.samples_since_design() + wait == settings.redesign_interval
-    invariant running.is_paused() == is_paused
+    invariant running.is_paused() == is_paused and (running.rejection() is not none) == is_rejected
 
     match call {
       :step(setpoint, reading) => {
         wait = max(0, wait - 1)
         output = running.step(setpoint, reading) catch _ { continue }
-        if output.learning == :learned { has_learned = true }
-        is_due = has_learned and wait == 0 and not is_paused
+        if output.learning == :learned { is_owed = true }
+        is_due = is_owed and wait == 0 and not is_paused
         if (output.redesign is not :not_due) != is_due { return false }
-        if is_due { (wait, has_learned) = (settings.redesign_interval, false) }
+        if is_due {
+          (wait, is_owed) = (settings.redesign_interval, false)
+          is_rejected = output.redesign is :rejected(_)
+        }
       }
       :override(applied) => running.override(applied) catch _ { continue }
+      :set_plausible_step(given) => {
+        running.set_plausible_step(given) catch _ { continue }
+        plausible_step = given
+        if is_rejected { is_owed = true }
+      }
       :pause => {
         running.pause_learning()
         is_paused = true
@@ -116,6 +155,28 @@ pub fn redesigns_come_when_due(settings: Settings, command: F64, calls: [Call]) 
   true
 }
 
+// After any calls, a step's redesign goes by the last plausible step that wasn't refused. It's
+// accepted only if that step allows the model, and called implausible only if it doesn't.
+pub fn redesigns_go_by_the_step_in_force(
+  settings: Settings,
+  command: F64,
+  calls: [Call],
+  next: Sample,
+) -> ProofOnly<Bool> {
+  claim if succeeds { result }
+
+  Outcome { regulator, plausible_step } = after_any_calls(settings, command, calls)
+  var running = copy regulator
+  output = running.step(next.setpoint, next.reading)
+  proof_only(
+    match output.redesign {
+      :accepted => plausible_step.allows(output.model)
+      :rejected(:implausible(why)) => plausible_step.is_true_objection(why, output.model)
+      :not_due | :rejected(_) => true
+    }
+  )
+}
+
 // After any calls, a step leaves the model alone if no two of the last window's commands were
 // `min_variation` apart, whatever is still on its way through the delay that the model has before
 // that step. This keeps its own record of what the actuator had in each sample.
@@ -128,9 +189,10 @@ pub fn quiet_commands_freeze_the_model(
   claim if succeeds { result }
 
   var running = Regulator(settings, command), applied = List<F64>()
+  var plausible_step = settings.plausible_step
   for call in calls {
     // The commands that the regulator judges are the last ones in the caller's own record.
-    invariant running.follows(settings)
+    invariant running.follows(Settings { ..settings, plausible_step })
     invariant identical(running.recent_commands(), last_of(applied, settings.window()))
 
     match call {
@@ -139,6 +201,10 @@ pub fn quiet_commands_freeze_the_model(
         _ = running.step(setpoint, reading) catch _ { continue }
       }
       :override(given) => running.override(given) catch _ { continue }
+      :set_plausible_step(given) => {
+        running.set_plausible_step(given) catch _ { continue }
+        plausible_step = given
+      }
       :pause => running.pause_learning()
       :resume => running.resume_learning()
     }
@@ -182,6 +248,7 @@ pub fn a_pause_holds_the_model_and_the_controller(
     match call {
       :step(setpoint, reading) => _ = paused.step(setpoint, reading) catch _ { continue }
       :override(applied) => paused.override(applied) catch _ { continue }
+      :set_plausible_step(given) => paused.set_plausible_step(given) catch _ { continue }
       :pause => paused.pause_learning()
       :resume => {
         paused.resume_learning()
@@ -208,9 +275,12 @@ pub fn learning_waits_after_a_pause(
   var running = Regulator(settings, command), is_paused = false
   spec var wait = 0
   spec var has_waited = true
+  var plausible_step = settings.plausible_step
   for call in calls {
     // While the caller's own count says to wait, the regulator's has at least as far to go.
-    invariant running.follows(settings) and running.is_paused() == is_paused and has_waited
+    invariant running.follows(Settings { ..settings, plausible_step })
+      and running.is_paused() == is_paused
+      and has_waited
     invariant wait <= 0 or running.calm_samples() + wait <= settings.window()
 
     match call {
@@ -221,6 +291,10 @@ pub fn learning_waits_after_a_pause(
         spec has_waited = has_waited and not (is_waiting and output.learning == :learned)
       }
       :override(applied) => running.override(applied) catch _ { continue }
+      :set_plausible_step(given) => {
+        running.set_plausible_step(given) catch _ { continue }
+        plausible_step = given
+      }
       :pause => {
         running.pause_learning()
         is_paused = true

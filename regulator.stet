@@ -101,6 +101,8 @@ pub fn Regulator.new(settings: Settings, command: F64) -> Regulator fails SetupE
 
   // A setting that's over its limit is refused before a design is started on it.
   claim if not is_within_limits(settings.guess, settings.plausible_step) { fails :invalid(_) }
+  claim if not is_valid(settings.plausible_step) { fails :invalid(_) }
+  claim if fails :invalid(:plausible_step) { not is_valid(settings.plausible_step) }
   claim before design.design(model, asked) { is_within_limits(model, asked.plausible_step) }
 
   // A range of delays that breaks a rule is refused, and no other is blamed.
@@ -302,6 +304,36 @@ pub fn Regulator.resume_learning(edit self) {
 // step that doesn't fail, isn't paused and is `redesign_interval` samples after that redesign.
 pub fn Regulator.set_plausible_step(edit self, plausible_step: PlausibleStep)
     fails PlausibleStepError {
+  spec in_charge = (old self).controller().model
+
+  // It's refused just if it's invalid or rules out the controller in charge, and the reason is
+  // true.
+  claim if not is_valid(plausible_step) {
+    fails :invalid
+  } else if not plausible_step.allows(in_charge) {
+    fails :rules_out_controller(why) and plausible_step.is_true_objection(why, in_charge)
+  } else {
+    succeeds
+  }
+
+  claim if fails { identical(self, old self) }
+
+  // Of the rules that the settings gave, only this one changes.
+  claim every settings: Settings {
+    if succeeds and (old self).follows(settings) {
+      @follows(Settings { ..settings, plausible_step })
+    }
+  }
+
+  // The control, the learning and the count of samples carry on as they were.
+  claim identical(self, Regulator { ..old self, tuner: @tuner })
+  claim identical(@controller(), (old self).controller())
+    and identical(@rejection(), (old self).rejection())
+    and @samples_since_design() == (old self).samples_since_design()
+
+  claim @is_redesign_owed()
+    == ((old self).is_redesign_owed() or (succeeds and @rejection() is not none))
+
   if not plausible_step.is_valid() { fail :invalid }
   @tuner.set_plausible_step(plausible_step) catch why { fail :rules_out_controller(why) }
 }
@@ -320,6 +352,12 @@ pub fn Regulator.rejection(self) -> Rejection? { @tuner.rejection }
 
 spec fn is_within_limits(model: Model, plausible_step: PlausibleStep) -> Bool {
   model.delay <= 10_000 and plausible_step.after <= 1_000_000
+}
+
+spec fn is_valid(plausible_step: PlausibleStep) -> Bool {
+  moves = plausible_step.moves
+  1 <= plausible_step.after <= 1_000_000
+    and (0.0 < moves.low <= moves.high or moves.low <= moves.high < 0.0)
 }
 
 spec fn is_allowed(delays: DelayRange, guess: Model) -> Bool {
