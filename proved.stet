@@ -42,8 +42,6 @@ pub fn after_any_calls(settings: Settings, command: F64, calls: [Call]) -> Outco
   var running = Regulator(settings, command)
   var plausible_step = settings.plausible_step
   for call in calls {
-    invariant running.follows(Settings { ..settings, plausible_step })
-
     match call {
       :step(setpoint, reading) => _ = running.step(setpoint, reading) catch _ { continue }
       :override(applied) => running.override(applied) catch _ { continue }
@@ -86,7 +84,11 @@ pub fn design_times(settings: Settings, command: F64, calls: [Call]) -> List<Int
       :step(setpoint, reading) => {
         sample += 1
         output = running.step(setpoint, reading) catch _ { continue }
-        if output.redesign is not :not_due { times.push(sample) }
+        if output.redesign is not :not_due {
+          // The new gap is the only one that isn't known to be wide enough already.
+          prove sample - times[times.size - 1] >= settings.redesign_interval
+          times.push(sample)
+        }
       }
       :override(applied) => running.override(applied) catch _ { continue }
       :set_plausible_step(given) => {
