@@ -1,0 +1,65 @@
+// A process whose gain changes from the guess's 2.
+import regulator { DelayRange, Model, PlausibleStep, Range, Settings }
+import ./scenario { Change, Scenario, settings_for }
+
+data Oven {
+  lags: List<F64>,
+  delay: Size = 0,
+  time_constant: F64 = 10.0,
+  delays: DelayRange? = none,
+  moves: Range = Range(0.2, 5.0),
+  new_gain: F64,
+}
+
+fn Oven.changed(self) -> Model { Model.lags(@new_gain, @lags, @delay) }
+
+fn Oven.scenario(self, at: Int = 2000, over: Int = 1) -> Scenario {
+  settings = Settings {
+    ..settings_for(Model.lags(2.0, @lags, @delay), @time_constant),
+    delays: @delays,
+    plausible_step: PlausibleStep { after: 30, moves: @moves },
+  }
+
+  Scenario { settings, change: Change { into: @changed(), at, over } }
+}
+
+const up_to_8 = DelayRange(0, 8)
+
+test "after a modest change, the reading stays near the setpoints and the response comes back" {
+  oven = each(
+    Oven { lags: [5.0, 5.0], delay: 5, time_constant: 20.0, moves: Range(1.0, 2.5), new_gain: 1.5 },
+    Oven {
+      lags: [30.0, 5.0],
+      time_constant: 25.0,
+      delays: up_to_8,
+      moves: Range(0.75, 1.25),
+      new_gain: 1.5,
+    },
+    Oven { lags: [2.0], time_constant: 25.0, new_gain: 4.0 },
+    Oven { lags: [3.0], delay: 5, time_constant: 25.0, new_gain: 4.5 },
+  )
+
+  run = oven.scenario().run()
+  expect run.stray() <= 5.0
+  expect run.unsettled_by() <= 0.1 and run.departure_from(oven.changed()) <= 0.5
+}
+
+test "slight noise doesn't bring a burst on" {
+  oven = Oven { lags: [2.0], time_constant: 25.0, new_gain: 4.0 }
+  expect Scenario { ..oven.scenario(), noise: 0.05, seed: each(0..10) }.run().stray() <= 5.0
+}
+
+const lag_choices: List<List<F64>> = [[3.0], [30.0], [5.0, 5.0], [30.0, 5.0], [30.0, 10.0]]
+
+test "no oven in a grid strays much further than it does when paused" {
+  set_time_limit(120s)
+  oven = Oven {
+    lags: each(lag_choices),
+    delay: each(0, 5),
+    time_constant: each(10.0, 25.0),
+    delays: each(none, up_to_8),
+    new_gain: each(1.2, 1.5, 3.0, 4.0),
+  }
+
+  expect Scenario { ..oven.scenario(), samples: 4400 }.run().extra_stray() <= 5.0
+}

@@ -1,0 +1,112 @@
+// Long runs of an oven, which starts at rest with a command of 40 and a reading of 100.
+import random
+import regulator { Model, PlausibleStep, Range, Regulator, Settings }
+import ../helpers { Process }
+
+pub fn settings_for(guess: Model, time_constant: F64 = 10.0) -> Settings {
+  Settings {
+    guess,
+    time_constant,
+    commands: Range(0.0, 100.0),
+    readings: Range(-50.0, 500.0),
+    plausible_step: PlausibleStep { after: 30, moves: Range(0.2, 5.0) },
+    min_variation: 2.0,
+    redesign_interval: 10,
+  }
+}
+
+// The process turns into another, by equal steps over this many samples.
+pub data Change { into: Model, at: Int = 2000, over: Int = 1 }
+
+pub data Scenario {
+  settings: Settings,
+  // What the process is at first, if it isn't the guess.
+  truth: Model? = none,
+  change: Change? = none,
+  samples: Size = 8000,
+  // The setpoint is this much over 100 in every other run of `hold` samples.
+  rise: F64 = 10.0,
+  hold: Int = 400,
+  // Each reading is off by up to this much, either way.
+  noise: F64 = 0.0,
+  seed: Int = 1,
+  is_paused: Bool = false,
+}
+
+pub data Run {
+  scenario: Scenario,
+  regulator: Regulator,
+  // The true reading at each sample.
+  readings: List<F64>,
+}
+
+pub fn Scenario.setpoint(self, sample: Int) -> F64 { 100.0 + @rise * F64(sample / @hold % 2) }
+
+pub fn Scenario.run(self) -> Run {
+  first = @truth else @settings.guess
+  var regulator = Regulator(@settings, 40.0), process = Process { truth: first }
+  var readings = List<F64>(), rng = random.new(@seed)
+  if @is_paused { regulator.pause_learning() }
+
+  for sample in 0..@samples {
+    if @change is some(change) and change.at <= sample < change.at + change.over {
+      process.truth = part_way(first, change.into, F64(sample + 1 - change.at) / F64(change.over))
+    }
+
+    reading = 100.0 + process.reading()
+    sensed = reading + @noise * (2.0 * rng.float() - 1.0)
+    expect regulator.step(@setpoint(sample), sensed) succeeds
+    process.apply(regulator.command() - 40.0)
+    readings.push(reading)
+  }
+
+  Run { scenario: self, regulator, readings }
+}
+
+// Only the command weights change gradually.
+fn part_way(from: Model, into: Model, share: F64) -> Model {
+  command_weights = List.filled_by(
+    into.command_weights.size,
+    age => (1.0 - share) * from.command_weights[age] + share * into.command_weights[age],
+  )
+
+  Model { ..into, command_weights }
+}
+
+// How far the reading ever got outside the two setpoints.
+pub fn Run.stray(self) -> F64 {
+  var worst = 0.0
+  for reading in @readings {
+    worst = max(worst, max(100.0 - reading, reading - 100.0 - @scenario.rise))
+  }
+
+  worst
+}
+
+// How much further that is than under a controller that never changes.
+pub fn Run.extra_stray(self) -> F64 {
+  @stray() - Scenario { ..@scenario, is_paused: true }.run().stray()
+}
+
+// The worst error in the last 100 samples before a move, in the second half of the run.
+pub fn Run.unsettled_by(self) -> F64 {
+  var worst = 0.0
+  for sample in @readings.size / 2..@readings.size {
+    if sample % @scenario.hold < @scenario.hold - 100 { continue }
+    worst = max(worst, (@readings[sample] - @scenario.setpoint(sample)).abs())
+  }
+
+  worst
+}
+
+// How far the last quarter of the run is from one whose guess and process were this all along.
+pub fn Run.departure_from(self, model: Model) -> F64 {
+  settings = Settings { ..@scenario.settings, guess: model }
+  ideal = Scenario { settings, samples: @scenario.samples }.run()
+  var worst = 0.0
+  for sample in @readings.size * 3 / 4..@readings.size {
+    worst = max(worst, (@readings[sample] - ideal.readings[sample]).abs())
+  }
+
+  worst
+}
