@@ -1,4 +1,5 @@
 // A process whose gain changes from the guess's 2.
+import random
 import regulator { DelayRange, Model, PlausibleStep, Range, Settings }
 import ./scenario { Change, Scenario, settings_for }
 
@@ -62,4 +63,42 @@ test "no oven in a grid strays much further than it does when paused" {
   }
 
   expect Scenario { ..oven.scenario(), samples: 4400 }.run().extra_stray() <= 5.0
+}
+
+// Has one to three lags of 2 to 40, and a new gain that's plausible, and large enough moves of the
+// command to learn from.
+fn random_oven(edit rng: random.Rng) -> Oven {
+  delay = rng.below(11)
+  Oven {
+    lags: List.filled_by(1 + rng.below(3), _ => 2.0 * 20.0.pow(rng.float())),
+    delay,
+    time_constant: 8.0 + 17.0 * rng.float(),
+    delays: if rng.chance(0.5) {
+      DelayRange(rng.between(0, delay), delay + rng.below(9))
+    } else {
+      none
+    },
+    moves: Range(0.02, 5.0),
+    new_gain: 4.0.pow(rng.float()),
+  }
+}
+
+test "any change of gain that a fixed controller rides out is followed, and with no burst" {
+  set_time_limit(120s)
+  var rng = random.new(each(0..200))
+  oven = random_oven(edit rng)
+
+  // It comes at any time, in a move, or bit by bit.
+  scenario = match rng.below(3) {
+    0 => oven.scenario(at: 1600 + rng.below(800))
+    1 => oven.scenario(at: 2000 + rng.below(60))
+    else => oven.scenario(at: 1200 + rng.below(800), over: 1 + rng.below(600))
+  }
+
+  fixed = Scenario { ..scenario, is_paused: true }.run()
+  if fixed.unsettled_by() > 0.1 { return }
+
+  run = scenario.run()
+  expect run.stray() <= fixed.stray() + 5.0
+  expect run.unsettled_by() <= 0.1 and run.departure_from(oven.changed()) <= 0.5
 }
