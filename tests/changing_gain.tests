@@ -102,3 +102,11 @@ test "any change of gain that a fixed controller rides out is followed, and with
   expect run.stray() <= fixed.stray() + 5.0
   expect run.unsettled_by() <= 0.1 and run.departure_from(oven.changed()) <= 0.5
 }
+
+test "after a drop in gain, the controller keeps the real delay and the response comes back" {
+  oven = Oven { lags: [5.0, 5.0], delays: up_to_8, moves: Range(1.0, 2.5), new_gain: 1.2 }
+  run = oven.scenario().run()
+  expect run.stray() <= 5.0
+  expect run.unsettled_by() <= 0.1 and run.departure_from(oven.changed()) <= 0.5
+  expect run.regulator.controller().model.delay == 0
+}
