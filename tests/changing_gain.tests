@@ -110,3 +110,12 @@ test "after a drop in gain, the controller keeps the real delay and the response
   expect run.unsettled_by() <= 0.1 and run.departure_from(oven.changed()) <= 0.5
   expect run.regulator.controller().model.delay == 0
 }
+
+test "no change of gain between two moves leaves the controller with another delay" {
+  set_time_limit(120s)
+  var rng = random.new(each(0..100))
+  drawn = random_oven(edit rng)
+  oven = Oven { ..drawn, delays: DelayRange(0, drawn.delay + 8) }
+  run = Scenario { ..oven.scenario(), samples: 4400 }.run()
+  expect run.regulator.controller().model.delay == oven.delay
+}
