@@ -1,9 +1,7 @@
 # Notes
 
 ## Open questions about the spec
-- Should `set_plausible_step` take a step that rules out the model of the controller in charge? The ticket
-  lets the step be narrower and keeps the controller, but an implausible model would then run the process.
-  Rule 1 outranks it, so that call is refused. To move to such a step, widen first and narrow later.
+None.
 
 ## Rules that must always hold
 1. A nearly singular or implausible model never gets to run my process. I'm told why, and the last
@@ -26,6 +24,9 @@
 10. No model or controller ever has a delay outside `delays`, or with no range, other than the guess's.
 11. Each redesign is judged by the plausible step that's in force at its sample.
 12. A refused `set_plausible_step` makes no difference to anything later.
+13. After a change of gain that a fixed controller would ride out, the loop settles, and I get my chosen
+    response back. Rules 1 and 2 outrank this, so the new process has to be plausible and its moves large
+    enough to learn from.
 
 ## Other rules
 - `delays` has to include the guess's delay, and its longest can be at most 10,000 and at most 100 more
@@ -53,6 +54,11 @@
   an unstable loop can recover. It doesn't try to tell them from a load that cycles.
 - A guess of the second order or higher stands, with its delay, until the fit has had two time constants of
   samples to learn from. Those are reported as `waiting`.
+- A sample whose error is over ten times the best fit's usual one shows a change in the process, once that fit
+  has a time constant of samples. All earlier samples are then forgotten, unless `memory` is infinite. The
+  model stands in for the guess, and a model of one lag stands for one time constant of samples.
+- If that sample comes over a fifth of a time constant into a move's learning, it may be a change of load, so
+  learning also waits for one window.
 - For learning, a gap in the readings of up to a quarter of a time constant is bridged by a straight
   line. After a longer one, learning waits for one window.
 - For control, the readings and setpoints in a gap are bridged by a straight line. After a gap of more

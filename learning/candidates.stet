@@ -15,6 +15,9 @@ const luck_in_time_constants = 2.0
 // A gain of less than this share of all that there is to explain may be mere rounding.
 const rounding_share = 1e-12
 
+// An error of ten times the usual size is too large to be noise.
+const contradiction_in_usual_misfits = 100.0
+
 pub type Candidates {
   pub readonly delays: DelayRange,
   // The shortest delay's is first.
@@ -43,6 +46,15 @@ pub fn Candidates.new(first: Fit, delays: DelayRange, time_constant: F64) -> Can
     forgetting: first.forgetting,
     luck_in_samples: luck_in_time_constants * time_constant,
   }
+}
+
+// Forgets every sample, and starts each delay from `first` again.
+pub fn Candidates.restart(edit self, first: Fit) {
+  claim every fit in @fits { fit.weights.size == first.weights.size }
+
+  @fits = List.filled(@fits.size, first)
+  @sample_count = 0.0
+  @squared_effects = 0.0
 }
 
 pub fn Candidates.fit(self, delay: Size) -> read Fit {
@@ -74,6 +86,23 @@ pub fn Candidates.refine(edit self, evidence: Evidence) -> Bool {
   @sample_count = @forgetting * @sample_count + 1.0
   @squared_effects = squared_effects
   true
+}
+
+// Whether the latest sample is too far from the best fit to have come from the same process as the
+// earlier ones. With under a time constant of those, their misfit may be small by luck. An endless
+// memory takes all its samples to be from one process.
+pub fn Candidates.is_contradicted(self, evidence: Evidence, present: Size) -> Bool {
+  proved require @suit(evidence)
+  require @delays.has(present)
+
+  delay = @best_delay(present)
+  fit = @fit(delay)
+  usual = (fit.misfit + rounding_share * @squared_effects) / @sample_count
+  added = fit.added_misfit(evidence.causes(delay), evidence.effect())
+  @forgetting < 1.0
+    and @sample_count > @luck_in_samples / 2.0
+    and added.is_finite()
+    and added > contradiction_in_usual_misfits * usual
 }
 
 // The delay that best explains the samples, unless it isn't clearly better than the present one.

@@ -17,13 +17,24 @@ const default_memory_in_windows = 2.0
 // decides the weights of a model that has several.
 const warm_up_in_time_constants = 2.0
 
+// After a change, even one lag has to wait, or a longer delay would be taken for a loss of gain.
+const least_warm_up_after_change_in_time_constants = 1.0
+
+// A change that came before a move shows within about this long of the first sample that's learned
+// from.
+const onset_in_time_constants = 0.2
+
+// After a change, the gain is this many times less sure than the rest of the model. Otherwise a
+// small move could be explained by another lag or delay before it had outweighed the old gain.
+const gain_doubt_after_change = 30.0
+
 // What a sample did for the model. Only the first of these changes it.
 pub type Learning =
   | learned
   // The recent commands that have reached the process carry too little variation.
   | frozen
   // The start, a long gap in the readings, a pause or a change of load is being waited out, or the
-  // fit has had too few samples to replace the guess.
+  // fit has had too few samples since the start or a change in the process to replace the model.
   | waiting
   // The sample's numbers were too large or too small for the fit.
   | overflowed
@@ -35,13 +46,19 @@ pub type Learner {
   pub readonly candidates: Candidates,
   pub readonly gate: Gate,
   evidence: Evidence,
-  // How many more samples the fit needs before it replaces the guess.
+  time_constant: F64,
+  // A fit of no samples, which is as sure of its weights as one should be after a change.
+  blank_fit: Fit,
+  // How many more samples the fit needs before it replaces the model.
   warm_up: F64,
+  // How many samples in a row the gate has let through, leaving out those that were missed.
+  open_for: F64 = 0.0,
   // Setting this does nothing until the next sample, so it can be set and cleared freely before
   // that.
   pub is_paused: Bool = false,
 }
   claim @evidence.cause_count() == @model.order() + @model.command_weights.size
+  claim @blank_fit.weights.size == @evidence.cause_count()
   claim @candidates.suit(@evidence) and @evidence.delays.has(@model.delay)
 
 // `time_constant` is the chosen response's. It and `memory` are in samples.
@@ -65,13 +82,22 @@ pub fn Learner.new(
   // This goes by the guess's own delay, or a wide range would let noise outweigh the guess sooner.
   least_change = min_variation / F64(undelayed_window + guess.delay)
   fit = Fit(weights, first_variances(guess, least_change), forgetting)
+  var blank_fit = copy fit
+  blank_fit.doubt(gain_offsets(guess, least_change))
   Learner {
     model: guess,
     candidates: Candidates(fit, delays, time_constant),
     gate: Gate(min_variation, window),
     evidence: Evidence(guess, delays, time_constant),
-    warm_up: if guess.order() > 1 { warm_up_in_time_constants * time_constant } else { 0.0 },
+    time_constant,
+    blank_fit,
+    warm_up: warm_up_for(guess) * time_constant,
   }
+}
+
+// This is in time constants.
+fn warm_up_for(model: Model) -> F64 {
+  if model.order() > 1 { warm_up_in_time_constants } else { 0.0 }
 }
 
 // Makes the guess count for about as much as one sample in which the command changed by
@@ -80,6 +106,15 @@ fn first_variances(guess: Model, least_change: F64) -> List<F64> {
   least_effect = polynomial.norm(guess.command_weights) * least_change
   List.filled(guess.order(), least_effect.powi(-2))
     + List.filled(guess.command_weights.size, least_change.powi(-2))
+}
+
+// How far each weight may be off after a change of gain, in the units of those variances.
+fn gain_offsets(guess: Model, least_change: F64) -> List<F64> {
+  claim result.size == guess.order() + guess.command_weights.size
+
+  size = polynomial.norm(guess.command_weights)
+  List.filled(guess.order(), 0.0)
+    + guess.command_weights.map(weight => weight / size * gain_doubt_after_change / least_change)
 }
 
 // Lets a claim in another module say that nothing but the pause has changed.
@@ -96,6 +131,7 @@ pub fn Learner.observe(edit self, command: F64, reading: F64) -> Learning {
   claim result == :learned
     or identical(@candidates, old @candidates)
     or (result == :waiting and old @warm_up > 0.0)
+    or (old @candidates).is_contradicted(@evidence, @model.delay)
 
   // The weights are the ones that were fitted for the model's own delay.
   claim if result == :learned {
@@ -108,6 +144,7 @@ pub fn Learner.observe(edit self, command: F64, reading: F64) -> Learning {
   if not @evidence.is_continuous { @gate.disturb() }
   verdict = @judge(command)
   @evidence.add(command, reading, @trust())
+  @open_for = if verdict == :open { @open_for + 1.0 } else { 0.0 }
   if @is_paused { return :paused }
 
   match verdict {
@@ -139,6 +176,16 @@ fn Learner.trust(self) -> F64 {
 }
 
 fn Learner.refit(edit self) -> Learning {
+  if @candidates.is_contradicted(@evidence, @model.delay) {
+    @start_afresh()
+
+    // In the middle of a move, a change jolts the readings like a load, or may just be one.
+    if @open_for - 1.0 > onset_in_time_constants * @time_constant {
+      @gate.disturb()
+      return :waiting
+    }
+  }
+
   if not @candidates.refine(@evidence) { return :overflowed }
   if @warm_up > 0.0 {
     @warm_up -= 1.0
@@ -151,4 +198,12 @@ fn Learner.refit(edit self) -> Learning {
   @model.reading_weights = copy weights[..order]
   @model.command_weights = copy weights[order..]
   :learned
+}
+
+// No model explains the samples from both before and after a change, and the one that comes nearest
+// can be unlike either process. So the model takes the place of the guess, and learning starts
+// over.
+fn Learner.start_afresh(edit self) {
+  @candidates.restart(@blank_fit.with_weights(@model.reading_weights + @model.command_weights))
+  @warm_up = max(warm_up_for(@model), least_warm_up_after_change_in_time_constants) * @time_constant
 }

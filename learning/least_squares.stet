@@ -39,6 +39,43 @@ pub fn Fit.new(guess: [F64], variances: [F64], forgetting: F64) -> Fit {
   Fit { weights: copy guess, forgetting, columns }
 }
 
+// Returns a fit that's just as sure of other weights.
+pub fn Fit.with_weights(self, weights: [F64]) -> Fit {
+  require weights.size == @weights.size
+  claim result.weights.size == weights.size
+
+  Fit { ..self, weights: copy weights }
+}
+
+// Adds the doubt that the weights may all be off together, by about this much either way. This is
+// Agee and Turner's update of the factors.
+pub fn Fit.doubt(edit self, offsets: [F64]) {
+  require offsets.size == @weights.size
+
+  var rest = copy offsets, share = 1.0
+  for index in reverse 0..@columns.size {
+    edit column = @columns[index]
+    offset = rest[index]
+    widened = column.variance + share * offset * offset
+    for row in 0..index {
+      rest[row] -= offset * column.above[row]
+      column.above[row] += share * offset / widened * rest[row]
+    }
+
+    share *= column.variance / widened
+    column.variance = widened
+    column.ceiling = max(column.ceiling, widened)
+  }
+}
+
+// How much a sample would add to the misfit.
+pub fn Fit.added_misfit(self, inputs: [F64], output: F64) -> F64 {
+  require inputs.size == @weights.size
+
+  error = output - math.dot(@weights, inputs)
+  @forgetting * error * (error / (@forgetting + math.dot(inputs, @covariance_times(inputs))))
+}
+
 // Returns the fit with one more sample in it, or none if the arithmetic overflows.
 pub fn Fit.refined(self, inputs: [F64], output: F64) -> Fit? {
   require inputs.size == @weights.size
@@ -50,6 +87,19 @@ pub fn Fit.refined(self, inputs: [F64], output: F64) -> Fit? {
   for index, gain in gains { next.weights[index] += gain * error }
   next.misfit = @forgetting * (@misfit + error * (error / error_variance))
   if next.is_sound() { next } else { none }
+}
+
+fn Fit.covariance_times(self, vector: [F64]) -> List<F64> {
+  require vector.size == @weights.size
+  claim result.size == vector.size
+
+  var product = List.filled(vector.size, 0.0)
+  for index, column in @columns {
+    product[index] = column.variance * (vector[index] + math.dot(column.above, vector[..index]))
+    for row, entry in column.above { product[row] += entry * product[index] }
+  }
+
+  product
 }
 
 // Returns how far each weight should move for each unit of the sample's error, and how large

@@ -62,3 +62,26 @@ test "a sample that overflows is refused" {
   fit = Fit([0.0, 3.0], [1.0, 1.0], 0.9)
   expect fit.refined([1.0, each(1e200, F64.infinity(), F64.nan())], 1.0) is none
 }
+
+test "doubt adds its offsets' products to the covariance" (seed: Int) {
+  var rng = random.new(seed), fit = Fit([0.0; 4], [100.0; 4], 0.9)
+  for _ in 0..rng.below(6) {
+    fit = fit.refined(List.filled_by(4, _ => rng.normal()), rng.normal()) else panic("too large")
+  }
+
+  (offsets, probe) = (List.filled_by(4, _ => rng.normal()), List.filled_by(4, _ => rng.normal()))
+  before = fit.covariance_times(probe)
+  fit.doubt(offsets)
+  expected = List.filled_by(4, index => before[index] + offsets[index] * math.dot(offsets, probe))
+  expect are_near(fit.covariance_times(probe), expected, 1e-9)
+}
+
+test "what a sample would add to the misfit is what it does add" (seed: Int) {
+  var rng = random.new(seed), fit = Fit([0.0; 3], [100.0; 3], 0.9)
+  for _ in 0..20 {
+    (inputs, output) = (List.filled_by(3, _ => rng.normal()), rng.normal())
+    expected = 0.9 * fit.misfit + fit.added_misfit(inputs, output)
+    fit = fit.refined(inputs, output) else panic("these are small numbers")
+    expect fit.misfit.is_near(expected, 1e-9)
+  }
+}

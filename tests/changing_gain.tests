@@ -119,3 +119,12 @@ test "no change of gain between two moves leaves the controller with another del
   run = Scenario { ..oven.scenario(), samples: 4400 }.run()
   expect run.regulator.controller().model.delay == oven.delay
 }
+
+test "a new gain is found in the first move after the change, and so is a new delay" {
+  oven = Oven { lags: each(lag_choices), delay: 4, delays: up_to_8, new_gain: 2.0 }
+  into = Model.lags(each(1.2, 2.0, 3.0), oven.lags, each(1, 4, 7))
+  run = Scenario { ..oven.scenario(), change: Change { into }, samples: 2400 }.run()
+  found = run.regulator.controller().model
+  expect found.delay == into.delay
+  expect found.step_response(1000).is_near(into.step_response(1000), 0.05)
+}

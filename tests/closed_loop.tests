@@ -116,6 +116,17 @@ test "changes of load don't spoil the fit" {
   expect rig.departure() < 0.03
 }
 
+test "nor does one that comes in the middle of a move" {
+  truth = each(Kind.all).model()
+  var rig = Plant(truth, settings_for(truth))
+  rig.cycle(3)
+  rig.run(1.0, truth.delay + each(5, 12))
+  rig.process.load = each(0.5, -0.5)
+  rig.run(1.0)
+  rig.run(0.0)
+  expect rig.departure() < 0.03
+}
+
 test "a drifting load doesn't spoil the fit" {
   var rig = tuned(each(Kind.all).model())
   for _ in 0..1000 {
