@@ -77,10 +77,9 @@ pub fn Candidates.refine(edit self, evidence: Evidence) -> Bool {
     refined.push(next)
   }
 
-  // An infinite sum would never fade, which matters only if there's a delay to choose.
+  // An infinite sum would never fade.
   squared_effects = @forgetting * @squared_effects + evidence.effect().powi(2)
-  can_compare = squared_effects.is_finite() and refined.all(fit => fit.misfit.is_finite())
-  if refined.size > 1 and not can_compare { return false }
+  if not squared_effects.is_finite() { return false }
 
   @fits = refined
   @sample_count = @forgetting * @sample_count + 1.0

@@ -137,7 +137,7 @@ pub fn Learner.observe(edit self, command: F64, reading: F64) -> Learning {
   claim if result == :learned {
     identical(
       @model.reading_weights + @model.command_weights,
-      @candidates.fit(@model.delay).weights,
+      @candidates.fit(@model.delay).weights_with_sum_near(@model.order(), (old @model).drive()),
     )
   }
 
@@ -192,9 +192,12 @@ fn Learner.refit(edit self) -> Learning {
     return :waiting
   }
 
-  order = @model.order()
   @model.delay = @candidates.best_delay(@model.delay)
-  weights = @candidates.fit(@model.delay).weights
+
+  // Smoothed readings nearly predict themselves, so when no model explains the samples, the least
+  // misfit is that of a slow one with hardly any drive. Its controller would push far too hard.
+  order = @model.order()
+  weights = @candidates.fit(@model.delay).weights_with_sum_near(order, @model.drive())
   @model.reading_weights = copy weights[..order]
   @model.command_weights = copy weights[order..]
   :learned

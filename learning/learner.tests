@@ -54,15 +54,14 @@ test "a tie keeps the delay, though rounding may favor another" {
   }
 }
 
-test "a misfit that overflows leaves a sample out, but only if there's a delay to choose" {
-  (delays, learning) =
-    each((DelayRange(0, 0), Learning.learned), (DelayRange(0, 3), Learning.overflowed))
+test "a misfit that overflows leaves a sample out" {
+  delays = DelayRange(0, each(0, 3))
   var process = Process { truth: Kind.slow.model() }
   var learner = Learner(process.truth, delays, 8.0, 0.01, none)
   shake(edit learner, edit process, 100)
   before = copy learner.candidates
-  expect learner.observe(1.0, 1e200) == learning
-  expect (learner.candidates == before) == (learning == :overflowed)
+  expect learner.observe(1.0, 1e200) == :overflowed
+  expect learner.candidates == before
 }
 
 test "under a steady command, no reading changes the fit" (readings: List<F64>) {
@@ -109,8 +108,8 @@ test "a guess of a higher order stands until the fit has had two time constants 
   for _ in 0..100 { _ = learner.observe(0.0, 0.0) }
   learner.prompt()
   for _ in 0..wait {
-    expect learner.observe(1.0, 0.0) == :waiting and learner.model == guess
+    expect learner.observe(1.0, 1.0) == :waiting and learner.model == guess
   }
 
-  expect learner.observe(1.0, 0.0) == :learned and learner.model != guess
+  expect learner.observe(1.0, 1.0) == :learned and learner.model != guess
 }

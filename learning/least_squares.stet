@@ -2,10 +2,14 @@
 // since rounding can turn the textbook form's variances negative.
 import math
 
+// With no limit, outputs that don't answer the inputs at all would allow any sum of the weights, so
+// it could never be found to be 0. This one lets the errors grow about this many times as large.
+const largest_stretch = 10.0
+
 pub type Fit {
   pub readonly weights: List<F64>,
   // The sum of the squared errors that those weights leave in the samples, each by its importance,
-  // plus what it costs to depart from the guess. It can overflow while the weights are still good.
+  // plus what it costs to depart from the guess.
   pub readonly misfit: F64 = 0.0,
   // What each new sample multiplies the importance of all the earlier ones by.
   pub readonly forgetting: F64,
@@ -89,6 +93,31 @@ pub fn Fit.refined(self, inputs: [F64], output: F64) -> Fit? {
   if next.is_sound() { next } else { none }
 }
 
+// The weights that fit best, once the sum of those from `start` on is as near `preferred` as the
+// samples allow.
+//
+// Errors in the inputs make least squares shrink that sum. Measuring the misfit as a share of the
+// sum's square would stretch it instead. So the sum may go the way of `preferred`'s sign by as much
+// as those two answers differ, which is nothing if the fit is exact.
+pub fn Fit.weights_with_sum_near(self, start: Size, preferred: F64) -> List<F64> {
+  claim result.size == @weights.size
+
+  summed = List.filled_by(@weights.size, index => if index < start { 0.0 } else { 1.0 })
+  covariances = @covariance_times(summed)
+  variance = math.dot(summed, covariances)
+  shrunk = math.dot(summed, @weights)
+  doubt = @misfit.sqrt() * variance.sqrt()
+  stretch = doubt * min(doubt / shrunk.abs(), largest_stretch)
+  shift = if preferred > 0.0 {
+    (preferred - shrunk).clamp(0.0, stretch)
+  } else {
+    (preferred - shrunk).clamp(-stretch, 0.0)
+  }
+
+  moved = List.filled_by(@weights.size, at => @weights[at] + shift * (covariances[at] / variance))
+  if moved.all(weight => weight.is_finite()) { moved } else { copy @weights }
+}
+
 fn Fit.covariance_times(self, vector: [F64]) -> List<F64> {
   require vector.size == @weights.size
   claim result.size == vector.size
@@ -129,9 +158,10 @@ fn Fit.shrink_covariance(edit self, inputs: [F64]) -> (List<F64>, F64) {
   (gains.map(gain => gain / error_variance), error_variance)
 }
 
-// A variance of 0 would fix its weight for good.
+// A variance of 0 would fix its weight for good, and an infinite misfit would never fade.
 fn Fit.is_sound(self) -> Bool {
-  @weights.all(weight => weight.is_finite())
+  @misfit.is_finite()
+    and @weights.all(weight => weight.is_finite())
     and @columns.all(
       column => column.variance > 0.0 and column.above.all(entry => entry.is_finite())
     )

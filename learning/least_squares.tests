@@ -85,3 +85,34 @@ test "what a sample would add to the misfit is what it does add" (seed: Int) {
     expect fit.misfit.is_near(expected, 1e-9)
   }
 }
+
+// The misfit that these weights would leave, in a fit that started from 0 with variances of 100.
+fn misfit_of(weights: [F64], rows: [Row]) -> F64 {
+  faded_sum(rows, 1.0, row => (row.output - math.dot(weights, row.inputs)).powi(2))
+    + math.dot(weights, weights) / 100.0
+}
+
+test "a sum of weights is stretched at most to where the misfit is the least share of its square" (
+  seed: Int,
+) {
+  sign = each(1.0, -1.0)
+  var rng = random.new(seed), rows = List<Row>(), fit = Fit([0.0; 3], [100.0; 3], 1.0)
+  for _ in 0..50 {
+    inputs = List.filled_by(3, _ => rng.normal())
+    row = Row { inputs, output: sign * inputs.sum() + rng.normal() }
+    fit = fit.refined(row.inputs, row.output) else panic("these are small numbers")
+    rows.push(row)
+  }
+
+  stretched = fit.weights_with_sum_near(1, sign * 1e9)
+  (least, most) = (fit.weights[1..].sum(), stretched[1..].sum())
+  for _ in 0..20 {
+    other = stretched.map(weight => weight + 0.01 * rng.normal())
+    expect misfit_of(other, rows) / other[1..].sum().powi(2)
+      > misfit_of(stretched, rows) / most.powi(2)
+  }
+
+  between = (least + most) / 2.0
+  expect fit.weights_with_sum_near(1, between)[1..].sum().is_near(between, 1e-9)
+  expect fit.weights_with_sum_near(1, least / 2.0) == fit.weights
+}

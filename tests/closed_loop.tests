@@ -192,6 +192,14 @@ test "an actuator that all but fails gets rejections, and the last controller ca
   expect rig.regulator.rejection() is none and rig.departure() < 0.02
 }
 
+test "so does one that fails altogether" {
+  truth = Kind.slow.model()
+  var rig = tuned(truth)
+  rig.process.truth = with_gain(truth, 0.0)
+  rig.cycle(4)
+  expect rig.regulator.rejection() is some(:implausible(_))
+}
+
 test "a process with a pole that commands can't reach is rejected as nearly singular" {
   guess = Model { reading_weights: [1.45, -0.475], command_weights: [0.02, 0.005] }
   var rig = Plant(guess, Settings { ..settings_for(guess), max_condition: 300.0 })
