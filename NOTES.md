@@ -61,6 +61,8 @@ None.
   model stands in for the guess, and a model of one lag stands for one time constant of samples.
 - If that sample comes over a fifth of a time constant into a move's learning, it may be a change of load, so
   learning also waits for one window.
+- The change may go on after that sample, so the fit starts afresh once more, the next time that learning
+  starts after a stop. That's usually at the next move.
 - For learning, a gap in the readings of up to a quarter of a time constant is bridged by a straight
   line. After a longer one, learning waits for one window.
 - For control, the readings and setpoints in a gap are bridged by a straight line. After a gap of more

@@ -26,7 +26,7 @@ pub type Candidates {
   luck_in_samples: F64,
   // How many samples have been learned from, and the sum of their effects' squares. Both fade as
   // the misfits do.
-  sample_count: F64 = 0.0,
+  pub readonly sample_count: F64 = 0.0,
   squared_effects: F64 = 0.0,
 }
   claim @fits.size == @delays.longest - @delays.shortest + 1

@@ -53,6 +53,8 @@ pub type Learner {
   warm_up: F64,
   // How many samples in a row the gate has let through, leaving out those that were missed.
   open_for: F64 = 0.0,
+  // Whether the fit was started by a change, which may have still been going on in its samples.
+  is_provisional: Bool = false,
   // Setting this does nothing until the next sample, so it can be set and cleared freely before
   // that.
   pub is_paused: Bool = false,
@@ -131,6 +133,7 @@ pub fn Learner.observe(edit self, command: F64, reading: F64) -> Learning {
   claim result == :learned
     or identical(@candidates, old @candidates)
     or (result == :waiting and old @warm_up > 0.0)
+    or old @is_provisional
     or (old @candidates).is_contradicted(@evidence, @model.delay)
 
   // The weights are the ones that were fitted for the model's own delay.
@@ -178,12 +181,17 @@ fn Learner.trust(self) -> F64 {
 fn Learner.refit(edit self) -> Learning {
   if @candidates.is_contradicted(@evidence, @model.delay) {
     @start_afresh()
+    @is_provisional = true
 
     // In the middle of a move, a change jolts the readings like a load, or may just be one.
     if @open_for - 1.0 > onset_in_time_constants * @time_constant {
       @gate.disturb()
       return :waiting
     }
+  } else if @is_provisional and @open_for == 1.0 and @candidates.sample_count > 0.0 {
+    // Such samples leave so large a misfit that no later one could contradict them.
+    @start_afresh()
+    @is_provisional = false
   }
 
   if not @candidates.refine(@evidence) { return :overflowed }
