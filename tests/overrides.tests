@@ -1,6 +1,7 @@
 import regulator { Model, Regulator }
-import ../helpers { Kind }
+import ../helpers { Kind, Process }
 import ./plant { Plant, settings_for, settling, with_gain }
+import ./scenario
 
 // Runs with something between the regulator and the process, which may change each command.
 fn run_through(edit rig: Plant, setpoint: F64, actuator: fn(F64) -> F64) {
@@ -95,4 +96,19 @@ test "a rate limit doesn't hide a change of load" {
 test "changes of load don't spoil any fit, whatever the rate limit" {
   var rig = after_loads(each(Kind.all).model(), each(0.2, 0.5, 2.0), [1.0, -2.0, 3.0, 0.5])
   expect rig.departure() < 0.03
+}
+
+test "an oven that was held too hot by hand falls back to its setpoint, with no undershoot" {
+  truth = Model.lags(2.0, [30.0], 2)
+  var running = Regulator(scenario.settings_for(truth), 40.0), process = Process { truth }
+  for sample in 0..8000 {
+    reading = 100.0 + process.reading()
+    expect reading >= 99.5
+    if sample == 900 { expect reading.is_near(140.0, 0.01) }
+    if sample >= 1000 { expect reading.is_near(100.0, 0.1) }
+
+    _ = running.step(100.0, reading)
+    if 400 <= sample < 900 { running.override(60.0) }
+    process.apply(running.command() - 40.0)
+  }
 }

@@ -18,18 +18,27 @@ pub fn settings_for(guess: Model, time_constant: F64 = 10.0) -> Settings {
 // The process turns into another, by equal steps over this many samples.
 pub data Change { into: Model, at: Int = 2000, over: Int = 1 }
 
+pub type Actuator =
+  | exact
+  // Rounds the command to a multiple of this, so a relay's is 100.
+  | staged(F64)
+  // Takes the command as its duty once in each period of this many samples, and is on first.
+  | pulsed(Int)
+
 pub data Scenario {
   settings: Settings,
   // What the process is at first, if it isn't the guess.
   truth: Model? = none,
   change: Change? = none,
   samples: Size = 8000,
-  // The setpoint is this much over 100 in every other run of `hold` samples.
+  // The setpoint is `rise` over `level` in every other run of `hold` samples.
+  level: F64 = 100.0,
   rise: F64 = 10.0,
   hold: Int = 400,
   // Each reading is off by up to this much, either way.
   noise: F64 = 0.0,
   seed: Int = 1,
+  actuator: Actuator = :exact,
   is_paused: Bool = false,
 }
 
@@ -40,12 +49,12 @@ pub data Run {
   readings: List<F64>,
 }
 
-pub fn Scenario.setpoint(self, sample: Int) -> F64 { 100.0 + @rise * F64(sample / @hold % 2) }
+pub fn Scenario.setpoint(self, sample: Int) -> F64 { @level + @rise * F64(sample / @hold % 2) }
 
 pub fn Scenario.run(self) -> Run {
   first = @truth else @settings.guess
   var regulator = Regulator(@settings, 40.0), process = Process { truth: first }
-  var readings = List<F64>(), rng = random.new(@seed)
+  var readings = List<F64>(), rng = random.new(@seed), duty = 0.0
   if @is_paused { regulator.pause_learning() }
 
   for sample in 0..@samples {
@@ -56,7 +65,17 @@ pub fn Scenario.run(self) -> Run {
     reading = 100.0 + process.reading()
     sensed = reading + @noise * (2.0 * rng.float() - 1.0)
     expect regulator.step(@setpoint(sample), sensed) succeeds
-    process.apply(regulator.command() - 40.0)
+    applied = match @actuator {
+      :exact => regulator.command()
+      :staged(stage) => (regulator.command() / stage).round() * stage
+      :pulsed(period) => {
+        if sample % period == 0 { duty = regulator.command() / 100.0 * F64(period) }
+        100.0 * (duty - F64(sample % period)).clamp(0.0, 1.0)
+      }
+    }
+
+    if @actuator != :exact { regulator.override(applied) }
+    process.apply(applied - 40.0)
     readings.push(reading)
   }
 
@@ -77,7 +96,7 @@ fn part_way(from: Model, into: Model, share: F64) -> Model {
 pub fn Run.stray(self) -> F64 {
   var worst = 0.0
   for reading in @readings {
-    worst = max(worst, max(100.0 - reading, reading - 100.0 - @scenario.rise))
+    worst = max(worst, max(@scenario.level - reading, reading - @scenario.level - @scenario.rise))
   }
 
   worst
@@ -110,3 +129,11 @@ pub fn Run.departure_from(self, model: Model) -> F64 {
 
   worst
 }
+
+// The mean reading in the second half of the run.
+pub fn Run.mean(self) -> F64 {
+  half = @readings.last_items(@readings.size / 2)
+  half.sum() / F64(half.size)
+}
+
+pub fn Run.controller_gain(self) -> F64 { @regulator.controller().model.step_response(100_000) }

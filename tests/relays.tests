@@ -1,0 +1,25 @@
+// Actuators that only follow the command on average, and whose caller reports what they really got.
+import regulator { Model, PlausibleStep, Range, Settings }
+import ./plant { with_gain }
+import ./scenario { Actuator, Scenario, settings_for }
+
+fn slow_oven() -> Settings {
+  Settings {
+    ..settings_for(Model.lags(2.0, [300.0], 2), 100.0),
+    plausible_step: PlausibleStep { after: 300, moves: Range(0.2, 5.0) },
+  }
+}
+
+test "the reading ripples around the setpoint, and the model learns from what was applied" {
+  (settings, actuator, ripple) = each(
+    (slow_oven(), Actuator.staged(100.0), 1.5),
+    (slow_oven(), Actuator.staged(25.0), 0.5),
+    (settings_for(Model.lags(2.0, [30.0, 5.0])), Actuator.pulsed(10), 4.0),
+  )
+
+  gain = each(2.0, 3.0)
+  truth = with_gain(settings.guess, gain / 2.0)
+  run = Scenario { settings, truth, actuator, rise: 0.0, samples: 20_000 }.run()
+  expect run.mean().is_near(100.0, 0.2) and run.controller_gain().is_near(gain, 0.05 * gain)
+  expect run.readings[10_000..].all(reading => reading.is_near(100.0, ripple))
+}
