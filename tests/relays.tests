@@ -1,4 +1,5 @@
 // Actuators that only follow the command on average, and whose caller reports what they really got.
+import random
 import regulator { Model, PlausibleStep, Range, Settings }
 import ./plant { with_gain }
 import ./scenario { Actuator, Scenario, settings_for }
@@ -22,4 +23,23 @@ test "the reading ripples around the setpoint, and the model learns from what wa
   run = Scenario { settings, truth, actuator, rise: 0.0, samples: 20_000 }.run()
   expect run.mean().is_near(100.0, 0.2) and run.controller_gain().is_near(gain, 0.05 * gain)
   expect run.readings[10_000..].all(reading => reading.is_near(100.0, ripple))
+}
+
+test "any such actuator holds any setpoint that it can on average" {
+  set_time_limit(120s)
+  var rng = random.new(each(0..50))
+  time_constant = 10.0 + 20.0 * rng.float()
+  main_lag: List<F64> = [time_constant * (1.0 + 4.0 * rng.float())]
+  guess =
+    Model.lags(2.0, main_lag + List.filled(rng.below(2), 2.0 + 6.0 * rng.float()), rng.below(6))
+  actuator = each(Actuator.staged(100.0), :staged(50.0), :staged(20.0), :pulsed(4), :pulsed(10))
+
+  // That takes a command of 5 to 95 on average.
+  level = 30.0 + 180.0 * rng.float()
+  settings = Settings {
+    ..settings_for(guess, time_constant),
+    plausible_step: PlausibleStep { after: 30, moves: Range(0.1, 5.0) },
+  }
+
+  expect Scenario { settings, actuator, level, rise: 0.0 }.run().mean().is_near(level, 0.2)
 }
