@@ -27,6 +27,8 @@ None.
 13. After a change of gain that a fixed controller would ride out, the loop settles, and I get my chosen
     response back. Rules 1 and 2 outrank this, so the new process has to be plausible and its moves large
     enough to learn from.
+14. Reporting what a relay or a staged actuator really got leaves no lasting error, if it can hold the
+    setpoint on average.
 
 ## Other rules
 - `delays` has to include the guess's delay, and its longest can be at most 10,000 and at most 100 more
@@ -49,6 +51,10 @@ None.
 - A move is "asked for" for one window after the setpoint changes at all, or after an override that
   changes the command by at least half of `min_variation`. An override doesn't ask if it's strictly
   between the last sample's command and the one that it replaces, as under a rate limit.
+- `report_applied` never asks for a move, and doesn't change `command()`. What it reports stands until the next
+  override or step that succeeds. The commands that have to vary are the reported ones.
+- With such reports, the command may ripple past a limit for up to three time constants before it's kept from
+  winding up. For three time constants after the setpoint changes, it's kept from that at once.
 - A steady ramp in the commands counts as too little variation, unless it was asked for.
 - Commands that start to vary unasked are taken to answer a change of load, and learning waits for one
   window. It also waits that long after the first reading, so little is learned from a move at the start.

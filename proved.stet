@@ -3,7 +3,13 @@
 import ./control/feedback { Sample }
 import ./regulator { Model, PlausibleStep, Regulator, Settings }
 
-pub type Call = step(F64, F64) | override(F64) | set_plausible_step(PlausibleStep) | pause | resume
+pub type Call =
+  | step(F64, F64)
+  | override(F64)
+  | report_applied(F64)
+  | set_plausible_step(PlausibleStep)
+  | pause
+  | resume
 
 // A regulator, and the plausible step that it was last given and didn't refuse.
 pub data Outcome { regulator: Regulator, plausible_step: PlausibleStep }
@@ -45,6 +51,7 @@ pub fn after_any_calls(settings: Settings, command: F64, calls: [Call]) -> Outco
     match call {
       :step(setpoint, reading) => _ = running.step(setpoint, reading) catch _ { continue }
       :override(applied) => running.override(applied) catch _ { continue }
+      :report_applied(applied) => running.report_applied(applied) catch _ { continue }
       :set_plausible_step(given) => {
         running.set_plausible_step(given) catch _ { continue }
         plausible_step = given
@@ -91,6 +98,7 @@ pub fn design_times(settings: Settings, command: F64, calls: [Call]) -> List<Int
         }
       }
       :override(applied) => running.override(applied) catch _ { continue }
+      :report_applied(applied) => running.report_applied(applied) catch _ { continue }
       :set_plausible_step(given) => {
         running.set_plausible_step(given) catch _ { continue }
         plausible_step = given
@@ -138,6 +146,7 @@ pub fn redesigns_come_when_due(settings: Settings, command: F64, calls: [Call]) 
         }
       }
       :override(applied) => running.override(applied) catch _ { continue }
+      :report_applied(applied) => running.report_applied(applied) catch _ { continue }
       :set_plausible_step(given) => {
         running.set_plausible_step(given) catch _ { continue }
         plausible_step = given
@@ -199,10 +208,11 @@ pub fn quiet_commands_freeze_the_model(
 
     match call {
       :step(setpoint, reading) => {
-        applied.push(running.command())
+        applied.push(running.applied_command())
         _ = running.step(setpoint, reading) catch _ { continue }
       }
       :override(given) => running.override(given) catch _ { continue }
+      :report_applied(given) => running.report_applied(given) catch _ { continue }
       :set_plausible_step(given) => {
         running.set_plausible_step(given) catch _ { continue }
         plausible_step = given
@@ -213,7 +223,7 @@ pub fn quiet_commands_freeze_the_model(
   }
 
   before = copy running.model()
-  applied.push(running.command())
+  applied.push(running.applied_command())
   _ = running.step(next.setpoint, next.reading) catch _ {}
 
   spec recent = last_of(applied, settings.window())
@@ -250,6 +260,7 @@ pub fn a_pause_holds_the_model_and_the_controller(
     match call {
       :step(setpoint, reading) => _ = paused.step(setpoint, reading) catch _ { continue }
       :override(applied) => paused.override(applied) catch _ { continue }
+      :report_applied(applied) => paused.report_applied(applied) catch _ { continue }
       :set_plausible_step(given) => paused.set_plausible_step(given) catch _ { continue }
       :pause => paused.pause_learning()
       :resume => {
@@ -293,6 +304,7 @@ pub fn learning_waits_after_a_pause(
         spec has_waited = has_waited and not (is_waiting and output.learning == :learned)
       }
       :override(applied) => running.override(applied) catch _ { continue }
+      :report_applied(applied) => running.report_applied(applied) catch _ { continue }
       :set_plausible_step(given) => {
         running.set_plausible_step(given) catch _ { continue }
         plausible_step = given

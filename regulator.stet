@@ -139,7 +139,7 @@ pub fn Regulator.step(edit self, setpoint: F64, reading: F64) -> Output fails St
   spec is_good_reading = (old @readings).low <= reading <= (old @readings).high
   spec is_good_setpoint = (old @readings).low <= setpoint <= (old @readings).high
   spec is_new_setpoint = (old @feedback.last_sample)?.setpoint != setpoint
-  spec commands = old @learner.gate.recent + [old @feedback.command]
+  spec commands = old @learner.gate.recent + [old @feedback.applied]
 
   claim if succeeds {
     identical(result.command, @command()) and identical(result.model, @model())
@@ -199,6 +199,10 @@ pub fn Regulator.step(edit self, setpoint: F64, reading: F64) -> Output fails St
   }
 
   claim if fails { identical(@command(), (old self).command()) }
+  claim identical(
+    @applied_command(),
+    if succeeds { @command() } else { (old self).applied_command() },
+  )
 
   // A new setpoint asks for a move, for one window that starts with this sample.
   claim if succeeds and is_new_setpoint {
@@ -207,7 +211,7 @@ pub fn Regulator.step(edit self, setpoint: F64, reading: F64) -> Output fails St
     @learner.gate.prompted_for == max(0, old @learner.gate.prompted_for - 1)
   }
 
-  applied = @feedback.command
+  applied = @feedback.applied
   @respond(Sample { setpoint, reading }) catch error {
     @feedback.miss()
     @learner.miss(applied)
@@ -241,7 +245,7 @@ fn Regulator.respond(edit self, sample: Sample) fails StepError {
 
 // Says that the actuator was given this command, and not the one from the last step, as under
 // manual control or a rate limit. Keep calling `step` too. The regulator then goes on learning,
-// and takes over smoothly when the overrides stop.
+// and takes over smoothly when the overrides stop. For a relay, use `report_applied` instead.
 pub fn Regulator.override(edit self, command: F64) fails BadCommand {
   spec given = (old self).command()
   spec goes_partway = (old self).recent_commands().last() is some(had)
@@ -249,6 +253,7 @@ pub fn Regulator.override(edit self, command: F64) fails BadCommand {
 
   claim fails == not (@feedback.limits.low <= command <= @feedback.limits.high)
   claim identical(@command(), if succeeds { command } else { given })
+  claim identical(@applied_command(), if succeeds { command } else { (old self).applied_command() })
   claim identical(@controller(), (old self).controller())
     and identical(@model(), (old self).model())
     and identical(@rejection(), (old self).rejection())
@@ -281,6 +286,22 @@ fn Regulator.asks_for_move(self, command: F64) -> Bool {
 
   // Half the threshold each way is enough to start learning. Less is mere rounding by the actuator.
   (command - given).abs() >= @learner.gate.min_variation / 2.0
+}
+
+// Says what an actuator really applied, if it can only follow the command on average, as a relay or
+// a heater with stages does. Call this after every step. The model learns from what was applied,
+// and the regulator moves its own command to wherever it has to be for the reading to average out
+// at the setpoint.
+pub fn Regulator.report_applied(edit self, applied: F64) fails BadCommand {
+  claim fails == not (@feedback.limits.low <= applied <= @feedback.limits.high)
+  claim if succeeds { identical(@applied_command(), applied) } else { identical(self, old self) }
+
+  // It leaves the command, the model and the controller alone, and doesn't ask for a move.
+  claim identical(@command(), (old self).command())
+  claim identical(self, Regulator { ..old self, feedback: @feedback })
+
+  if not @feedback.limits.has(applied) { fail BadCommand { command: applied } }
+  @feedback.report_applied(applied)
 }
 
 // Keeps the model and the controller as they are until `resume_learning`. Call this while something
@@ -338,8 +359,11 @@ pub fn Regulator.set_plausible_step(edit self, plausible_step: PlausibleStep)
   @tuner.set_plausible_step(plausible_step) catch why { fail :rules_out_controller(why) }
 }
 
-// The command that the actuator is taken to have now.
+// The command that the actuator is taken to have been given. `report_applied` doesn't change it.
 pub fn Regulator.command(self) -> F64 { @feedback.command }
+
+// What the actuator is taken to be applying, which is that command unless it's been reported.
+internal fn Regulator.applied_command(self) -> F64 { @feedback.applied }
 
 // The latest fit.
 pub fn Regulator.model(self) -> read Model { @learner.model }

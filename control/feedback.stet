@@ -8,18 +8,38 @@ import ./model { Model }
 // With the longest delay, a process under a held command has about settled after this long.
 const longest_gap_in_time_constants = 3.0
 
+// A command isn't just rippling past a limit if it stays there for longer than this, or if the
+// setpoint changed less than this long ago.
+const longest_ripple_in_time_constants = 3.0
+
 pub data Sample { setpoint: F64, reading: F64 }
+
+// How the actuator is treating the controller's command.
+type Actuator = following | following_on_average | overridden
+
+// A command, and what the actuator made of it.
+data Held { command: F64, applied: F64, actuator: Actuator }
+
+// What the controller takes to be on its way to the reading. If that were just the command, a relay
+// would cycle slowly and widely. If it were just what was applied, each pulse of a pulsed relay
+// would look like a change of its duty, and the loop could swing.
+fn Held.on_its_way(self) -> F64 { @command + (@applied - @command) / 2.0 }
 
 pub type Feedback {
   pub readonly limits: Range,
-  // The command that the actuator has now.
+  // The command that the actuator has been given, and what it's really applying.
   pub readonly command: F64,
+  pub readonly applied: F64,
+  actuator: Actuator = :following,
   pub readonly last_sample: Sample? = none,
   // The commands of the samples that have been missed since then, oldest first. Of a gap that's
   // over the longest, it has just enough of the latest ones to show that.
-  missed: List<F64> = [],
+  missed: List<Held> = [],
   // What the controller last asked for, which the actuator may not have been given.
   wanted: F64,
+  // How many samples in a row that has been past a limit, and the setpoint has stayed the same.
+  past_limit_for: F64 = 0.0,
+  setpoint_held_for: F64 = 0.0,
   pub readonly pole: F64,
   // Turns setpoints into targets, with a lag for each order past the first. To follow a bare step,
   // a process of a higher order would need a violent kick.
@@ -53,6 +73,7 @@ pub fn Feedback.new(
   Feedback {
     limits,
     command,
+    applied: command,
     wanted: command,
     pole,
     setpoint_smoother: Smoother(pole, controller.model.order() - 1),
@@ -72,11 +93,12 @@ pub fn Feedback.respond(edit self, controller: Controller, sample: Sample) -> Bo
 
   var next = copy self
   next.catch_up(controller, sample)
-  next.advance(controller, sample, @command)
+  next.advance(controller, sample, @held())
   if not next.wanted.is_finite() { return false }
 
+  if @last_sample?.setpoint != sample.setpoint { next.setpoint_held_for = 0.0 }
   next.last_sample = sample
-  next.command = next.wanted.clamp(@limits.low, @limits.high)
+  next.give(next.wanted.clamp(@limits.low, @limits.high), :following)
   self = next
   true
 }
@@ -85,13 +107,30 @@ pub fn Feedback.respond(edit self, controller: Controller, sample: Sample) -> Bo
 pub fn Feedback.miss(edit self) {
   if @last_sample is none { return }
   if @is_gap_long() { _ = @missed.remove(0) }
-  @missed.push(@command)
+  @missed.push(@held())
 }
 
 pub fn Feedback.override(edit self, command: F64) {
   require @limits.has(command)
 
+  @give(command, :overridden)
+}
+
+pub fn Feedback.report_applied(edit self, applied: F64) {
+  @applied = applied
+  if @actuator == :following { @actuator = :following_on_average }
+}
+
+fn Feedback.give(edit self, command: F64, actuator: Actuator) {
+  require @limits.has(command)
+
   @command = command
+  @applied = command
+  @actuator = actuator
+}
+
+fn Feedback.held(self) -> Held {
+  Held { command: @command, applied: @applied, actuator: @actuator }
 }
 
 fn Feedback.is_gap_long(self) -> Bool {
@@ -109,12 +148,12 @@ fn Feedback.catch_up(edit self, controller: Controller, sample: Sample) {
   if @last_sample is some(last) and not @is_gap_long() {
     start = last
   } else {
-    @rest_at(sample.reading, @missed.first() else @command)
+    @rest_at(sample.reading, @missed.first() else @held())
   }
 
-  commands = replace(edit @missed, [])
-  for index, applied in commands {
-    @advance(controller, start.toward(sample, F64(index + 1) / F64(commands.size + 1)), applied)
+  missed = replace(edit @missed, [])
+  for index, held in missed {
+    @advance(controller, start.toward(sample, F64(index + 1) / F64(missed.size + 1)), held)
   }
 }
 
@@ -125,25 +164,34 @@ fn Sample.toward(self, end: Sample, share: F64) -> Sample {
   }
 }
 
-// `applied` is the command that the actuator had up to this sample.
-fn Feedback.advance(edit self, controller: Controller, sample: Sample, applied: F64) {
+// `held` is what the actuator had up to this sample.
+fn Feedback.advance(edit self, controller: Controller, sample: Sample, held: Held) {
   proved require @suits(controller.model)
 
   @targets.push(@setpoint_smoother.smooth(sample.setpoint))
   @readings.push(sample.reading)
-  @commands.push(applied)
+  @commands.push(held.on_its_way())
+  @past_limit_for = if @limits.has(@wanted) { 0.0 } else { @past_limit_for + 1.0 }
+  @setpoint_held_for += 1.0
 
-  // What the actuator wasn't given fades at the chosen rate, so that it can't wind up.
-  shortfall = @pole * (@wanted - applied)
-  @wanted = applied + @change_in_command(controller) + shortfall
+  // What the actuator wasn't given fades at the chosen rate, so that it can't wind up. But a
+  // relay's ripple comes back in every cycle, so to let that fade would leave a lasting error.
+  is_ripple = held.actuator == :following_on_average and not @is_winding_up()
+  shortfall = (if is_ripple { 1.0 } else { @pole }) * (@wanted - held.command)
+  @wanted = held.command + @change_in_command(controller) + shortfall
 }
 
-fn Feedback.rest_at(edit self, reading: F64, command: F64) {
+fn Feedback.is_winding_up(self) -> Bool {
+  longest_ripple = longest_ripple_in_time_constants / (1.0 - @pole)
+  @past_limit_for > if @setpoint_held_for > longest_ripple { longest_ripple } else { 0.0 }
+}
+
+fn Feedback.rest_at(edit self, reading: F64, held: Held) {
   @setpoint_smoother.rest_at(reading)
   @targets.rest_at(reading)
   @readings.rest_at(reading)
-  @commands.rest_at(command)
-  @wanted = command
+  @commands.rest_at(held.on_its_way())
+  @wanted = held.command
 }
 
 fn Feedback.change_in_command(self, controller: Controller) -> F64 {

@@ -7,6 +7,7 @@ type Call =
   | ordinary(i8, i8)
   | wild(F64, F64)
   | override(F64)
+  | report_applied(F64)
   | set_plausible_step(u8, F64, F64)
   | pause
   | resume
@@ -36,6 +37,10 @@ test "the rules hold through any calls" (kind: Kind, interval: Interval, calls: 
       :wild(a, b) => (a, b)
       :override(command) => {
         running.override(command) catch _ { expect not settings.commands.has(command) }
+        continue
+      }
+      :report_applied(applied) => {
+        running.report_applied(applied) catch _ { expect not settings.commands.has(applied) }
         continue
       }
       :set_plausible_step(after, low, high) => {

@@ -1,6 +1,7 @@
 // Actuators that only follow the command on average, and whose caller reports what they really got.
 import random
-import regulator { Model, PlausibleStep, Range, Settings }
+import regulator { BadCommand, Model, PlausibleStep, Range, Regulator, Settings }
+import ../helpers { Process }
 import ./plant { with_gain }
 import ./scenario { Actuator, Scenario, settings_for }
 
@@ -39,7 +40,44 @@ test "any such actuator holds any setpoint that it can on average" {
   settings = Settings {
     ..settings_for(guess, time_constant),
     plausible_step: PlausibleStep { after: 30, moves: Range(0.1, 5.0) },
+    redesign_interval: 100,
   }
 
   expect Scenario { settings, actuator, level, rise: 0.0 }.run().mean().is_near(level, 0.2)
+}
+
+// Runs a heater with stages of 5, which is under manual control if that command is given.
+fn heat(
+  edit running: Regulator,
+  edit process: Process,
+  setpoint: F64,
+  manual: F64? = none,
+) -> List<F64> {
+  for _ in 0..500 {
+    _ = running.step(setpoint, 100.0 + process.reading())
+    if manual is some(command) { running.override(command) }
+    applied = (running.command() / 5.0).round() * 5.0
+    running.report_applied(applied)
+    process.apply(applied - 40.0)
+  }
+
+  copy process.readings.last_items(500)
+}
+
+test "it doesn't wind up in a large move, at a setpoint that's out of reach or under manual control" {
+  truth = Model.lags(2.0, [60.0], 2)
+  var running = Regulator(settings_for(truth), 40.0), process = Process { truth }
+  expect heat(edit running, edit process, 150.0).all(rise => rise < 50.5)
+
+  (setpoint, manual) = each((400.0, none), (150.0, 88.0))
+  _ = heat(edit running, edit process, setpoint, manual)
+  rises = heat(edit running, edit process, 150.0)
+  expect rises.all(rise => rise > 49.5) and rises[120..].all(rise => rise < 50.5)
+}
+
+test "a report has to be in the actuator's range, and leaves the command alone" {
+  var running = Regulator(slow_oven(), 40.0)
+  running.report_applied(each(0.0, 100.0))
+  expect running.report_applied(each(-1.0, 100.1, F64.nan())) fails BadCommand { .. }
+  expect running.command() == 40.0
 }

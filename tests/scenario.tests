@@ -74,7 +74,7 @@ pub fn Scenario.run(self) -> Run {
       }
     }
 
-    if @actuator != :exact { regulator.override(applied) }
+    if @actuator != :exact { regulator.report_applied(applied) }
     process.apply(applied - 40.0)
     readings.push(reading)
   }
