@@ -25,6 +25,9 @@ pub type Actuator =
   // Takes the command as its duty once in each period of this many samples, and is on first.
   | pulsed(Int)
 
+// The last few readings of each period are lost, or each has a chance of it.
+pub type Loss = last_of(Int, Int) | by_chance(F64)
+
 pub data Scenario {
   settings: Settings,
   // What the process is at first, if it isn't the guess.
@@ -37,6 +40,7 @@ pub data Scenario {
   hold: Int = 400,
   // Each reading is off by up to this much, either way.
   noise: F64 = 0.0,
+  loss: Loss? = none,
   seed: Int = 1,
   actuator: Actuator = :exact,
   is_paused: Bool = false,
@@ -47,6 +51,8 @@ pub data Run {
   regulator: Regulator,
   // The true reading at each sample.
   readings: List<F64>,
+  // The samples whose steps said `learned`.
+  learned_at: List<Int>,
 }
 
 pub fn Scenario.setpoint(self, sample: Int) -> F64 { @level + @rise * F64(sample / @hold % 2) }
@@ -54,7 +60,8 @@ pub fn Scenario.setpoint(self, sample: Int) -> F64 { @level + @rise * F64(sample
 pub fn Scenario.run(self) -> Run {
   first = @truth else @settings.guess
   var regulator = Regulator(@settings, 40.0), process = Process { truth: first }
-  var readings = List<F64>(), rng = random.new(@seed), duty = 0.0
+  var readings = List<F64>(), learned_at = List<Int>()
+  var rng = random.new(@seed), duty = 0.0
   if @is_paused { regulator.pause_learning() }
 
   for sample in 0..@samples {
@@ -63,8 +70,19 @@ pub fn Scenario.run(self) -> Run {
     }
 
     reading = 100.0 + process.reading()
-    sensed = reading + @noise * (2.0 * rng.float() - 1.0)
-    expect regulator.step(@setpoint(sample), sensed) succeeds
+    is_lost = match @loss {
+      none => false
+      some(:last_of(count, period)) => sample % period >= period - count
+      some(:by_chance(chance)) => rng.chance(chance)
+    }
+
+    if is_lost {
+      expect regulator.step(@setpoint(sample), F64.nan()) fails :bad_reading(_)
+    } else {
+      sensed = reading + @noise * (2.0 * rng.float() - 1.0)
+      if regulator.step(@setpoint(sample), sensed).learning == :learned { learned_at.push(sample) }
+    }
+
     applied = match @actuator {
       :exact => regulator.command()
       :staged(stage) => (regulator.command() / stage).round() * stage
@@ -79,7 +97,7 @@ pub fn Scenario.run(self) -> Run {
     readings.push(reading)
   }
 
-  Run { scenario: self, regulator, readings }
+  Run { scenario: self, regulator, readings, learned_at }
 }
 
 // Only the command weights change gradually.
