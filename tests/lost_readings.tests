@@ -1,5 +1,6 @@
 // A sensor that keeps losing readings.
-import regulator { Model }
+import random
+import regulator { DelayRange, Model, PlausibleStep, Range, Settings }
 import ./scenario { Change, Loss, Scenario, settings_for }
 
 test "losing every other reading doesn't spoil a perfect guess of three lags" {
@@ -13,4 +14,47 @@ test "a change of gain is still followed when one reading in ten is lost" {
   change = Change { into: Model.lags(3.0, [30.0, 10.0], 2) }
   run = Scenario { settings, change, loss: Loss.last_of(1, 10) }.run()
   expect run.unsettled_by() <= 0.1 and run.controller_gain().is_near(3.0, 0.15)
+}
+
+fn random_settings(edit rng: random.Rng) -> Settings {
+  delay = rng.below(11)
+  guess = Model.lags(2.0, List.filled_by(1 + rng.below(3), _ => 3.0 + 37.0 * rng.float()), delay)
+  Settings {
+    ..settings_for(guess, 6.0 + 14.0 * rng.float()),
+    plausible_step: PlausibleStep { after: 30, moves: Range(0.02, 5.0) },
+    delays: if rng.chance(0.5) { DelayRange(0, delay + 4) } else { none },
+  }
+}
+
+test "no loss of readings keeps a right guess from settling" {
+  set_time_limit(120s)
+  var rng = random.new(each(0..20))
+  settings = random_settings(edit rng)
+  loss = each(
+    Loss.last_of(1, 10),
+    :last_of(1, 3),
+    :last_of(1, 2),
+    :last_of(2, 3),
+    :last_of(8, 10),
+    :last_of(9, 10),
+    :last_of(29, 30),
+    :last_of(20, 50),
+    :by_chance(0.1),
+    :by_chance(0.5),
+    :by_chance(0.8),
+  )
+
+  expect Scenario { settings, loss, samples: 3200 }.run().unsettled_by() <= 0.1
+}
+
+test "nor does a sensor that's far slower than the chosen response" {
+  var rng = random.new(each(0..20))
+  scenario = Scenario {
+    settings: random_settings(edit rng),
+    loss: Loss.last_of(199, 200),
+    hold: 3000,
+    samples: 12_000,
+  }
+
+  expect scenario.run().unsettled_by() <= 0.1
 }
