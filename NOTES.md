@@ -29,6 +29,7 @@ None.
     enough to learn from.
 14. Reporting what a relay or a staged actuator really got leaves no lasting error, if it can hold the
     setpoint on average.
+15. Lost readings alone never turn a right guess into a loop that keeps swinging.
 
 ## Other rules
 - `delays` has to include the guess's delay, and its longest can be at most 10,000 and at most 100 more
@@ -69,8 +70,9 @@ None.
   learning also waits for one window.
 - The change may go on after that sample, so the fit starts afresh once more, the next time that learning
   starts after a stop. That's usually at the next move.
-- For learning, a gap in the readings of up to a quarter of a time constant is bridged by a straight
-  line. After a longer one, learning waits for one window.
+- For learning, a gap in the readings of up to a quarter of a time constant is bridged by the curve
+  that the controller's model forecasts, tilted to meet the readings. After a longer one, learning waits for
+  one window.
 - For control, the readings and setpoints in a gap are bridged by a straight line. After a gap of more
   than about a window, they're taken to have been level at their new values.
 - There's no redesign unless the model has learned since the last one, or that one was rejected and the

@@ -10,6 +10,7 @@ must terminate
 import ./control/delay_range
 import ./control/design
 import ./control/feedback { Feedback, Sample }
+import ./control/forecast { Forecast }
 import ./control/model as models
 import ./control/plausibility
 import ./control/tuner { Tuner }
@@ -76,10 +77,18 @@ PlausibleStepError is Shown {
   }
 }
 
-pub type Regulator { readings: Range, feedback: Feedback, learner: Learner, tuner: Tuner }
+pub type Regulator {
+  readings: Range,
+  feedback: Feedback,
+  // This goes by the model of the controller in charge.
+  forecast: Forecast,
+  learner: Learner,
+  tuner: Tuner,
+}
   // The feedback can run the controller in charge, and any that's designed for a later fit.
   claim @feedback.suits(@tuner.controller.model)
   claim @feedback.suits(Model { ..@learner.model, delay: @learner.candidates.delays.longest })
+  claim @forecast.suits(Model { ..@learner.model, delay: @learner.candidates.delays.longest })
   claim @learner.candidates.delays.has(@tuner.controller.model.delay)
   // No redesign is of a size that would hang the caller or run it out of memory.
   claim is_within_limits(@learner.model, @tuner.needs.plausible_step)
@@ -126,6 +135,7 @@ pub fn Regulator.new(settings: Settings, command: F64) -> Regulator fails SetupE
   Regulator {
     readings: settings.readings,
     feedback: Feedback(first.controller, delays.longest, needs.pole, settings.commands, command),
+    forecast: Forecast(settings.guess, delays.longest, settings.time_constant, command),
     learner: Learner(
       settings.guess, delays, settings.time_constant, settings.min_variation, settings.memory,
     ),
@@ -212,14 +222,15 @@ pub fn Regulator.step(edit self, setpoint: F64, reading: F64) -> Output fails St
   }
 
   applied = @feedback.applied
+  @forecast.advance(applied)
   @respond(Sample { setpoint, reading }) catch error {
     @feedback.miss()
-    @learner.miss(applied)
+    @learner.miss(applied, @forecast.change())
     @tuner.count_sample()
     fail error
   }
 
-  learning = @learner.observe(applied, reading)
+  learning = @learner.observe(applied, reading, @forecast.change())
 
   // Whichever controller is in charge after the tick, it's for one of these two models.
   prove @feedback.suits(@tuner.controller.model) and @feedback.suits(@learner.model)
@@ -230,6 +241,7 @@ pub fn Regulator.step(edit self, setpoint: F64, reading: F64) -> Output fails St
     @tuner.tick(@learner.model, learning == :learned)
   }
 
+  if redesign is :accepted { @forecast.go_by(@learner.model) }
   Output { command: @feedback.command, model: @learner.model, learning, redesign }
 }
 

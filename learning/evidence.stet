@@ -5,23 +5,26 @@
 import ../control/delay_range { DelayRange }
 import ../control/model { Model }
 import ../numeric/polynomial { pole_of }
-import ../numeric/signals { History, Smoother }
+import ../numeric/signals { History, Smoother, bridge }
 
 // This is divided by the model's order. With less smoothing, a small lag or delay that the model
 // leaves out would bias the fit. With more, samples would be so alike that the fit could swing
 // wildly after a sudden change in the process.
 const smoothing_in_time_constants = 0.5
 
-// Over a gap this short, the readings are close to a straight line.
+// Over a gap this short, even a poor forecast is close to the readings.
 const longest_gap_in_time_constants = 0.25
+
+// The command that the process had in a sample, and the change in the reading that was forecast.
+data Stimulus { command: F64, expected_change: F64 }
 
 pub type Evidence {
   pub readonly delays: DelayRange,
   longest_gap: F64,
   readings: History,
   commands: History,
-  // The commands of the samples that have had no reading since the last one that did.
-  unanswered: List<F64> = [],
+  // The samples that have had no reading since the last one that did.
+  unanswered: List<Stimulus> = [],
   // Whether the last reading is recent enough for the next one to be joined to it.
   pub readonly is_continuous: Bool = false,
   // One for the effect, and then one for each cause of any delay.
@@ -74,14 +77,14 @@ pub fn Evidence.causes(self, delay: Size) -> List<F64> {
 }
 
 // Moves on by one sample that had no reading.
-pub fn Evidence.miss(edit self, command: F64) {
-  @unanswered.push(command)
+pub fn Evidence.miss(edit self, command: F64, expected_change: F64 = 0.0) {
+  @unanswered.push(Stimulus { command, expected_change })
   if F64(@unanswered.size) > @longest_gap { @is_continuous = false }
   if not @is_continuous { @unanswered.clear() }
 }
 
 // Adds a sample, whose equation is multiplied by `trust`. A trust of 0 drops the earlier ones too.
-pub fn Evidence.add(edit self, command: F64, reading: F64, trust: F64) {
+pub fn Evidence.add(edit self, command: F64, reading: F64, trust: F64, expected_change: F64 = 0.0) {
   if not @is_continuous {
     @readings.rest_at(reading)
     @commands.rest_at(command)
@@ -92,11 +95,12 @@ pub fn Evidence.add(edit self, command: F64, reading: F64, trust: F64) {
     for edit smoother in @smoothers { smoother.rest_at(0.0) }
   }
 
-  commands = replace(edit @unanswered, []) + [command]
-  slope = (reading - @readings.newest_first[0]) / F64(commands.size)
-  for index, applied in commands {
-    @commands.push(applied)
-    @readings.push(reading - slope * F64(commands.size - 1 - index))
+  // A straight line would break even a right model's equation, and the fit would explain that away.
+  stimuli = replace(edit @unanswered, []) + [Stimulus { command, expected_change }]
+  readings = bridge(@readings.newest_first[0], reading, stimuli.map(each => each.expected_change))
+  for index, stimulus in stimuli {
+    @commands.push(stimulus.command)
+    @readings.push(readings[index])
     @smooth_latest_equation(trust)
   }
 }

@@ -1,7 +1,7 @@
 const shape = Model { reading_weights: [1.0], command_weights: [1.0] }
 const no_delay = DelayRange.only(0)
 
-test "a short gap is bridged by a straight line" {
+test "a short gap is bridged by a straight line, if no change is forecast" {
   var whole = Evidence(shape, no_delay, 8.0), gappy = Evidence(shape, no_delay, 8.0)
   for sample in 0..6 {
     (command, reading) = (F64(sample * sample), 2.0 * F64(sample))

@@ -126,7 +126,14 @@ pub spec fn Learner.with_pause(self, is_paused: Bool) -> Learner { Learner { ..s
 pub fn Learner.prompt(edit self) { @gate.prompt() }
 
 // Takes the command that the process has had since the last sample, and the reading that followed.
-pub fn Learner.observe(edit self, command: F64, reading: F64) -> Learning {
+// `expected_change` is how much that reading was forecast to change, which only matters after a
+// gap.
+pub fn Learner.observe(
+  edit self,
+  command: F64,
+  reading: F64,
+  expected_change: F64 = 0.0,
+) -> Learning {
   claim (result == :paused) == @is_paused
   claim if @gate.is_quiet(old @model.delay) and not @is_paused { result == :frozen }
   claim result == :learned or identical(@model, old @model)
@@ -146,7 +153,7 @@ pub fn Learner.observe(edit self, command: F64, reading: F64) -> Learning {
 
   if not @evidence.is_continuous { @gate.disturb() }
   verdict = @judge(command)
-  @evidence.add(command, reading, @trust())
+  @evidence.add(command, reading, @trust(), expected_change)
   @open_for = if verdict == :open { @open_for + 1.0 } else { 0.0 }
   if @is_paused { return :paused }
 
@@ -158,8 +165,8 @@ pub fn Learner.observe(edit self, command: F64, reading: F64) -> Learning {
 }
 
 // Moves on by one sample that had no reading.
-pub fn Learner.miss(edit self, command: F64) {
-  @evidence.miss(command)
+pub fn Learner.miss(edit self, command: F64, expected_change: F64 = 0.0) {
+  @evidence.miss(command, expected_change)
   _ = @judge(command)
 }
 

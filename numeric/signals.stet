@@ -42,3 +42,18 @@ pub fn Smoother.smooth(edit self, value: F64) -> F64 {
 pub fn Smoother.rest_at(edit self, value: F64) {
   for edit lag in @lags { lag = value }
 }
+
+// Fills in a gap with the values that a signal would take if it made these changes, plus the steady
+// drift that gets it from `start` to `end`. There's a value after each change, and the last is
+// `end`.
+pub fn bridge(start: F64, end: F64, changes: [F64]) -> List<F64> {
+  claim result.size == changes.size
+
+  drift = (end - start - changes.sum()) / F64(changes.size)
+  var values = List.filled(changes.size, end)
+  for index in reverse 1..changes.size {
+    values[index - 1] = values[index] - changes[index] - drift
+  }
+
+  values
+}

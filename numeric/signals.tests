@@ -12,3 +12,6 @@ test "a smoother passes a step through each of its lags" {
   smoother.rest_at(1.0)
   for value in expected { expect smoother.smooth(9.0) == value }
 }
+
+expect bridge(1.0, 7.0, [0.0, 0.0, 0.0]) == [3.0, 5.0, 7.0]
+expect bridge(1.0, 7.0, [3.0, 0.0, 0.0]) == [5.0, 6.0, 7.0]

@@ -1,6 +1,7 @@
 // A sensor that keeps losing readings.
 import random
 import regulator { DelayRange, Model, PlausibleStep, Range, Settings }
+import ../helpers { are_near }
 import ./scenario { Change, Loss, Scenario, settings_for }
 
 test "losing every other reading doesn't spoil a perfect guess of three lags" {
@@ -57,4 +58,16 @@ test "nor does a sensor that's far slower than the chosen response" {
   }
 
   expect scenario.run().unsettled_by() <= 0.1
+}
+
+test "the gaps that are learned across don't move a right guess" {
+  guess = Model.lags(2.0, [30.0, 10.0, 5.0], 2)
+  run = Scenario {
+    settings: settings_for(guess),
+    loss: Loss.last_of(each(1, 2), 10),
+    samples: 2000,
+  }.run()
+
+  expect not run.learned_at.is_empty()
+  expect are_near(run.regulator.model().command_weights, guess.command_weights, 1e-9)
 }
