@@ -28,13 +28,17 @@ const onset_in_time_constants = 0.2
 // small move could be explained by another lag or delay before it had outweighed the old gain.
 const gain_doubt_after_change = 30.0
 
+// With more of the readings lost than this, the fit would mostly be learning its own forecast.
+const largest_lost_share = 0.4
+
 // What a sample did for the model. Only the first of these changes it.
 pub type Learning =
   | learned
   // The recent commands that have reached the process carry too little variation.
   | frozen
-  // The start, a long gap in the readings, a pause or a change of load is being waited out, or the
-  // fit has had too few samples since the start or a change in the process to replace the model.
+  // The start, a long gap or too many gaps in the readings, a pause or a change of load is being
+  // waited out, or the fit has had too few samples since the start or a change in the process to
+  // replace the model.
   | waiting
   // The sample's numbers were too large or too small for the fit.
   | overflowed
@@ -46,6 +50,8 @@ pub type Learner {
   pub readonly candidates: Candidates,
   pub readonly gate: Gate,
   evidence: Evidence,
+  // Whether each of the last window's samples was missed, oldest first.
+  were_missed: Deque<Bool> = Deque(),
   time_constant: F64,
   // A fit of no samples, which is as sure of its weights as one should be after a change.
   blank_fit: Fit,
@@ -152,7 +158,7 @@ pub fn Learner.observe(
   }
 
   if not @evidence.is_continuous { @gate.disturb() }
-  verdict = @judge(command)
+  verdict = @judge(command, is_missed: false)
   @evidence.add(command, reading, @trust(), expected_change)
   @open_for = if verdict == :open { @open_for + 1.0 } else { 0.0 }
   if @is_paused { return :paused }
@@ -167,15 +173,23 @@ pub fn Learner.observe(
 // Moves on by one sample that had no reading.
 pub fn Learner.miss(edit self, command: F64, expected_change: F64 = 0.0) {
   @evidence.miss(command, expected_change)
-  _ = @judge(command)
+  _ = @judge(command, is_missed: true)
 }
 
 // What a pause was for lingers in the readings, so it's waited out like a change of load. Each
-// paused sample, missed or not, starts that wait again from the sample after it.
-fn Learner.judge(edit self, command: F64) -> Verdict {
+// paused sample, missed or not, starts that wait again from the sample after it. So does a missed
+// sample that's one too many.
+fn Learner.judge(edit self, command: F64, is_missed: Bool) -> Verdict {
+  @were_missed.push_back(is_missed)
+  if @were_missed.size > @gate.window { @were_missed.pop_front() }
+
   verdict = @gate.judge(command, @model.delay)
-  if @is_paused { @gate.disturb() }
+  if @is_paused or (is_missed and @are_readings_sparse()) { @gate.disturb() }
   verdict
+}
+
+fn Learner.are_readings_sparse(self) -> Bool {
+  F64(@were_missed.count(was_missed => was_missed)) > largest_lost_share * F64(@gate.window)
 }
 
 // This is 0 while the model's equation still reaches back to a disturbance, and rises to 1 as that
