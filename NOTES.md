@@ -75,6 +75,9 @@ None.
   one window.
 - For control, the readings and setpoints in a gap are bridged by a straight line. After a gap of more
   than about a window, they're taken to have been level at their new values.
+- Gaps "keep coming" if the readings since the gap before were at most twice as many as this one lost, and
+  lasted at most about three time constants. The readings in the gap then follow the model's forecast instead,
+  and for that many readings more, each command is planned for another gap as long.
 - There's no redesign unless the model has learned since the last one, or that one was rejected and the
   plausible step has been set since. Missed and paused samples count toward the spacing, and it's measured
   from the latest design, even a rejected one or the first.

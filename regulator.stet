@@ -224,7 +224,7 @@ pub fn Regulator.step(edit self, setpoint: F64, reading: F64) -> Output fails St
   applied = @feedback.applied
   @forecast.advance(applied)
   @respond(Sample { setpoint, reading }) catch error {
-    @feedback.miss()
+    @feedback.miss(@forecast)
     @learner.miss(applied, @forecast.change())
     @tuner.count_sample()
     fail error
@@ -251,7 +251,7 @@ fn Regulator.respond(edit self, sample: Sample) fails StepError {
   if not @readings.has(sample.setpoint) { fail :bad_setpoint(sample.setpoint) }
 
   is_new_setpoint = @feedback.last_sample?.setpoint != sample.setpoint
-  if not @feedback.respond(@tuner.controller, sample) { fail :overflow }
+  if not @feedback.respond(@tuner.controller, sample, @forecast) { fail :overflow }
   if is_new_setpoint { @learner.prompt() }
 }
 

@@ -3,6 +3,8 @@
 import ../numeric/range { Range }
 import ../numeric/signals { History, Smoother }
 import ./design { Controller }
+import ./forecast { Forecast }
+import ./gaps { Gap, Gaps }
 import ./model { Model }
 
 // With the longest delay, a process under a held command has about settled after this long.
@@ -12,13 +14,16 @@ const longest_gap_in_time_constants = 3.0
 // setpoint changed less than this long ago.
 const longest_ripple_in_time_constants = 3.0
 
+// By this time, any response has all but ended.
+const horizon_in_time_constants = 20.0
+
 pub data Sample { setpoint: F64, reading: F64 }
 
 // How the actuator is treating the controller's command.
 type Actuator = following | following_on_average | overridden
 
-// A command, and what the actuator made of it.
-data Held { command: F64, applied: F64, actuator: Actuator }
+// A command, what the actuator made of it, and the change in the reading that was then forecast.
+data Held { command: F64, applied: F64, actuator: Actuator, expected_change: F64 }
 
 // What the controller takes to be on its way to the reading. If that were just the command, a relay
 // would cycle slowly and widely. If it were just what was applied, each pulse of a pulsed relay
@@ -35,6 +40,7 @@ pub type Feedback {
   // The commands of the samples that have been missed since then, oldest first. Of a gap that's
   // over the longest, it has just enough of the latest ones to show that.
   missed: List<Held> = [],
+  gaps: Gaps,
   // What the controller last asked for, which the actuator may not have been given.
   wanted: F64,
   // How many samples in a row that has been past a limit, and the setpoint has stayed the same.
@@ -74,6 +80,7 @@ pub fn Feedback.new(
     limits,
     command,
     applied: command,
+    gaps: Gaps(pole),
     wanted: command,
     pole,
     setpoint_smoother: Smoother(pole, controller.model.order() - 1),
@@ -84,30 +91,47 @@ pub fn Feedback.new(
 }
 
 // Moves on by one sample and updates the command. If the arithmetic overflows, it changes nothing
-// and returns false.
-pub fn Feedback.respond(edit self, controller: Controller, sample: Sample) -> Bool {
+// and returns false. The forecast has to have moved on to this sample already.
+pub fn Feedback.respond(
+  edit self,
+  controller: Controller,
+  sample: Sample,
+  forecast: Forecast,
+) -> Bool {
   proved require @suits(controller.model)
   claim result or identical(self, old self)
   claim identical(@limits, old @limits) and identical(@pole, old @pole)
   claim @suits(controller.model)
 
   var next = copy self
-  next.catch_up(controller, sample)
-  next.advance(controller, sample, @held())
-  if not next.wanted.is_finite() { return false }
+  if @last_sample is some(last) {
+    next.gaps.count_reading(sample.reading - last.reading, forecast.change())
+  }
+
+  held = @held(forecast)
+  next.catch_up(controller, sample, held)
+  next.advance(controller, sample, held)
+  command = if next.gaps.recurring() is some(gap) {
+    next.mean_command_over(gap, controller, sample, forecast)
+  } else {
+    next.wanted
+  }
+
+  if not (next.wanted.is_finite() and command.is_finite()) { return false }
 
   if @last_sample?.setpoint != sample.setpoint { next.setpoint_held_for = 0.0 }
   next.last_sample = sample
-  next.give(next.wanted.clamp(@limits.low, @limits.high), :following)
+  next.give(command.clamp(@limits.low, @limits.high), :following)
   self = next
   true
 }
 
 // Moves on by one sample that had no reading, and holds the command.
-pub fn Feedback.miss(edit self) {
+pub fn Feedback.miss(edit self, forecast: Forecast) {
   if @last_sample is none { return }
   if @is_gap_long() { _ = @missed.remove(0) }
-  @missed.push(@held())
+  @missed.push(@held(forecast))
+  @gaps.count_miss(forecast.change())
 }
 
 pub fn Feedback.override(edit self, command: F64) {
@@ -129,8 +153,13 @@ fn Feedback.give(edit self, command: F64, actuator: Actuator) {
   @actuator = actuator
 }
 
-fn Feedback.held(self) -> Held {
-  Held { command: @command, applied: @applied, actuator: @actuator }
+fn Feedback.held(self, forecast: Forecast) -> Held {
+  Held {
+    command: @command,
+    applied: @applied,
+    actuator: @actuator,
+    expected_change: forecast.change(),
+  }
 }
 
 fn Feedback.is_gap_long(self) -> Bool {
@@ -140,21 +169,62 @@ fn Feedback.is_gap_long(self) -> Bool {
 
 // Runs through the samples that were missed, as if they had led up to this one in a straight line.
 // Otherwise a gap's whole movement would look like one jump, and the command would get a kick.
-// After a long gap the line is level, since the last sample says little about the present.
-fn Feedback.catch_up(edit self, controller: Controller, sample: Sample) {
+// After a long gap the line is level, since the last sample says little about the present. If gaps
+// keep coming, the line's errors would feed on each other, so the readings follow the forecast.
+fn Feedback.catch_up(edit self, controller: Controller, sample: Sample, latest: Held) {
   proved require @suits(controller.model)
 
-  var start = sample
-  if @last_sample is some(last) and not @is_gap_long() {
-    start = last
-  } else {
-    @rest_at(sample.reading, @missed.first() else @held())
+  is_long = @is_gap_long()
+  missed = replace(edit @missed, [])
+  start = if @last_sample is some(last) and not is_long { last } else { sample }
+  var between = List.filled_by(
+    missed.size + 1,
+    index => start.toward(sample, F64(index) / F64(missed.size + 1)),
+  )
+  if @gaps.recurring() is some(gap) {
+    var reading = sample.reading
+    for index, held in reverse missed + [latest] {
+      reading -= held.expected_change + gap.drift
+      between[index].reading = reading
+    }
   }
 
-  missed = replace(edit @missed, [])
-  for index, held in missed {
-    @advance(controller, start.toward(sample, F64(index + 1) / F64(missed.size + 1)), held)
+  if @last_sample is none or is_long { @rest_at(between[0].reading, missed.first() else latest) }
+  for index, held in missed { @advance(controller, between[index + 1], held) }
+}
+
+// A command that's meant for one sample would overshoot if it were held through a gap. This is the
+// mean of those that the controller would give in that time, if the readings went as forecast.
+fn Feedback.mean_command_over(
+  self,
+  gap: Gap,
+  controller: Controller,
+  sample: Sample,
+  forecast: Forecast,
+) -> F64 {
+  proved require @suits(controller.model)
+
+  var ahead = copy self, foreseen = copy forecast, next = sample
+  var command = @wanted.clamp(@limits.low, @limits.high), total = 0.0
+
+  // Past the horizon, the last command stands for the rest.
+  horizon = F64(@commands.size()) + horizon_in_time_constants / (1.0 - @pole)
+  samples = min(gap.length, horizon).to_int_clamped(0, Int.max_value())
+  for _ in 0..samples {
+    total += command
+    foreseen.advance(command)
+    next.reading += foreseen.change() + gap.drift
+    ahead.advance(controller, next, Held {
+      command,
+      applied: command,
+      actuator: :following,
+      expected_change: 0.0,
+    })
+
+    command = ahead.wanted.clamp(@limits.low, @limits.high)
   }
+
+  command + (total - command * F64(samples)) / (gap.length + 1.0)
 }
 
 fn Sample.toward(self, end: Sample, share: F64) -> Sample {

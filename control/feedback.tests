@@ -8,7 +8,7 @@ import ./plausibility { PlausibleStep }
 const time_constant = 8.0
 
 // A process under a controller that was designed from its true model.
-type Rig { process: Process, controller: Controller, feedback: Feedback }
+type Rig { process: Process, controller: Controller, feedback: Feedback, forecast: Forecast }
 
 fn Rig.new(truth: Model, limit: F64 = 1e6, chosen: F64 = time_constant) -> Rig {
   moves = if truth.drive() > 0.0 { Range(1e-30, 1e9) } else { Range(-1e9, -1e-30) }
@@ -21,12 +21,23 @@ fn Rig.new(truth: Model, limit: F64 = 1e6, chosen: F64 = time_constant) -> Rig {
 
   controller = design.design(truth, needs)
   feedback = Feedback(controller, truth.delay, needs.pole, Range(-limit, limit), 0.0)
-  Rig { process: Process { truth }, controller, feedback }
+  forecast = Forecast(truth, truth.delay, chosen, 0.0)
+  Rig { process: Process { truth }, controller, feedback, forecast }
+}
+
+fn Rig.respond(edit self, sample: Sample) -> Bool {
+  @forecast.advance(@feedback.applied)
+  @feedback.respond(@controller, sample, @forecast)
+}
+
+fn Rig.miss(edit self) {
+  @forecast.advance(@feedback.applied)
+  @feedback.miss(@forecast)
 }
 
 fn Rig.run(edit self, setpoint: F64, samples: Size) {
   for _ in 0..samples {
-    expect @feedback.respond(@controller, Sample { setpoint, reading: @process.reading() })
+    expect @respond(Sample { setpoint, reading: @process.reading() })
     @process.apply(@feedback.command)
   }
 }
@@ -109,8 +120,9 @@ test "a loop at rest keeps its command, from the start and under a new controlle
   first = Rig(Model.lags(1.0, [20.0, 5.0])).controller
   second = Rig(Model.lags(9.0, [3.0, 40.0])).controller
   var feedback = Feedback(first, 0, 0.9, Range(0.0, 100.0), 37.0)
+  forecast = Forecast(first.model, 0, time_constant, 37.0)
   for controller in [first, first, second, second] {
-    expect feedback.respond(controller, Sample { setpoint: 1e9, reading: 1e9 })
+    expect feedback.respond(controller, Sample { setpoint: 1e9, reading: 1e9 }, forecast)
     expect feedback.command == 37.0
   }
 }
@@ -121,8 +133,9 @@ test "a loop at rest keeps its command under a controller with another delay" (a
   first = Rig(Model.lags(1.0, [20.0, 5.0], a)).controller
   second = Rig(Model.lags(9.0, [3.0, 40.0], b)).controller
   var feedback = Feedback(first, 20, 0.9, Range(0.0, 100.0), 37.0)
+  forecast = Forecast(first.model, 20, time_constant, 37.0)
   for controller in [first, first, second, second] {
-    expect feedback.respond(controller, Sample { setpoint: 1e9, reading: 1e9 })
+    expect feedback.respond(controller, Sample { setpoint: 1e9, reading: 1e9 }, forecast)
     expect feedback.command == 37.0
   }
 }
@@ -141,13 +154,10 @@ test "a controller with another delay allows for the commands that are on their 
   rig.run(1.0, 1)
   for event in events.first_items(30) {
     match event {
-      :step => expect rig.feedback.respond(rig.controller, Sample {
-        setpoint: 1.0,
-        reading: rig.process.reading(),
-      })
-      :miss => rig.feedback.miss()
+      :step => expect rig.respond(Sample { setpoint: 1.0, reading: rig.process.reading() })
+      :miss => rig.miss()
       :override(command) => {
-        rig.feedback.miss()
+        rig.miss()
         rig.feedback.override(F64(command) / 10.0)
       }
     }
@@ -155,7 +165,9 @@ test "a controller with another delay allows for the commands that are on their 
     rig.process.apply(rig.feedback.command)
   }
 
+  // While gaps keep coming, a command isn't the controller's own, but a mean of several.
   rig.run(1.0, 1)
+  while rig.feedback.gaps.recurring() is not none { rig.run(1.0, 1) }
   rig.controller = new_controller
   rig.run(1.0, new_delay + 30)
 
@@ -168,10 +180,10 @@ test "a controller with another delay allows for the commands that are on their 
 
 test "an overflow holds the command, and passes" {
   var rig = Rig(Kind.slow.model())
-  expect not rig.feedback.respond(rig.controller, Sample { setpoint: 1e308, reading: 0.0 })
+  expect not rig.respond(Sample { setpoint: 1e308, reading: 0.0 })
   expect rig.feedback.command == 0.0
 
-  expect rig.feedback.respond(rig.controller, Sample { setpoint: 0.0, reading: 0.0 })
+  expect rig.respond(Sample { setpoint: 0.0, reading: 0.0 })
   rig.run(1.0, 200)
   expect rig.process.reading().is_near(1.0, 1e-6)
 }

@@ -3,7 +3,7 @@ import random
 import regulator { BadCommand, Model, PlausibleStep, Range, Regulator, Settings }
 import ../helpers { Process }
 import ./plant { with_gain }
-import ./scenario { Actuator, Scenario, settings_for }
+import ./scenario { Actuator, Loss, Scenario, settings_for }
 
 fn slow_oven() -> Settings {
   Settings {
@@ -44,6 +44,14 @@ test "any such actuator holds any setpoint that it can on average" {
   }
 
   expect Scenario { settings, actuator, level, rise: 0.0 }.run().mean().is_near(level, 0.2)
+}
+
+test "it holds the setpoint when readings are lost too" {
+  loss = each(Loss.last_of(1, 10), :last_of(1, 2), :last_of(9, 10))
+  actuator = each(Actuator.staged(100.0), :staged(25.0), :pulsed(10))
+  expect Scenario { settings: slow_oven(), actuator, loss, rise: 0.0 }.run()
+    .mean()
+    .is_near(100.0, 0.2)
 }
 
 // Runs a heater with stages of 5, which is under manual control if that command is given.

@@ -1,0 +1,56 @@
+// Notices when the gaps in the readings keep coming, so that the next one can be planned for.
+
+// Gaps keep coming if there are at most this many readings between two for each one that's lost.
+const most_readings_per_loss = 2.0
+
+// But after this long with no gap, the loop has about settled, so its command is safe to hold.
+const longest_run_in_time_constants = 3.0
+
+pub data Gap {
+  // How many readings it lost.
+  length: F64,
+  // How much the reading changed in each of its samples, beyond what was forecast.
+  drift: F64,
+}
+
+pub type Gaps {
+  longest_run: F64,
+  // The samples that have been missed since the last reading, and the change forecast for them.
+  missed: F64 = 0.0,
+  expected_change: F64 = 0.0,
+  latest: Gap = Gap { length: 0.0, drift: 0.0 },
+  // How many readings came in a row before that gap, and how many have come since.
+  run_before: F64 = F64.infinity(),
+  run: F64 = F64.infinity(),
+}
+
+// `pole` is the chosen response's.
+pub fn Gaps.new(pole: F64) -> Gaps {
+  Gaps { longest_run: longest_run_in_time_constants / (1.0 - pole) }
+}
+
+pub fn Gaps.count_miss(edit self, expected_change: F64) {
+  @missed += 1.0
+  @expected_change += expected_change
+}
+
+// `change` is since the last reading, and `expected_change` is just for this sample.
+pub fn Gaps.count_reading(edit self, change: F64, expected_change: F64) {
+  if @missed > 0.0 {
+    drift = (change - @expected_change - expected_change) / (@missed + 1.0)
+    self = Gaps {
+      longest_run: @longest_run,
+      latest: Gap { length: @missed, drift },
+      run_before: @run,
+      run: 0.0,
+    }
+  }
+
+  @run += 1.0
+}
+
+// The latest gap, if it came soon after another and the readings haven't done better since.
+pub fn Gaps.recurring(self) -> Gap? {
+  longest_run = min(@longest_run, most_readings_per_loss * @latest.length)
+  if @run <= @run_before <= longest_run { @latest } else { none }
+}
