@@ -174,13 +174,18 @@ fn Feedback.is_gap_long(self) -> Bool {
 fn Feedback.catch_up(edit self, controller: Controller, sample: Sample, latest: Held) {
   proved require @suits(controller.model)
 
+  if @last_sample is not none and @missed.is_empty() { return }
+
   is_long = @is_gap_long()
   missed = replace(edit @missed, [])
   start = if @last_sample is some(last) and not is_long { last } else { sample }
+
+  // This has the sample before the missed ones first.
   var between = List.filled_by(
     missed.size + 1,
     index => start.toward(sample, F64(index) / F64(missed.size + 1)),
   )
+
   if @gaps.recurring() is some(gap) {
     var reading = sample.reading
     for index, held in reverse missed + [latest] {

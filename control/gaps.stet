@@ -49,8 +49,9 @@ pub fn Gaps.count_reading(edit self, change: F64, expected_change: F64) {
   @run += 1.0
 }
 
-// The latest gap, if it came soon after another and the readings haven't done better since.
+// The latest gap, if it came soon after another and the readings haven't done better since. One
+// whose drift overflowed is left out, or every later step would overflow too.
 pub fn Gaps.recurring(self) -> Gap? {
   longest_run = min(@longest_run, most_readings_per_loss * @latest.length)
-  if @run <= @run_before <= longest_run { @latest } else { none }
+  if @run <= @run_before <= longest_run and @latest.drift.is_finite() { @latest } else { none }
 }

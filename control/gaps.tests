@@ -32,3 +32,13 @@ test "the drift is what the forecast didn't explain, in each sample" {
 
   expect gaps.recurring() == Gap { length: 1.0, drift: 3.0 }
 }
+
+test "a gap whose drift overflows isn't planned for" {
+  var gaps = Gaps(0.9)
+  for _ in 0..2 {
+    gaps.count_miss(F64.max_value())
+    gaps.count_reading(0.0, F64.max_value())
+  }
+
+  expect gaps.recurring() is none
+}
