@@ -187,6 +187,24 @@ pub fn Regulator.step(edit self, setpoint: F64, reading: F64) -> Output fails St
 
   claim (succeeds and result.learning == :learned) or identical(@model(), (old self).model())
 
+  // A redesign that's owed comes once the interval has passed, and starts that count again.
+  spec was_owed = (old self).is_redesign_owed()
+  spec elapsed = min((old self).samples_since_design() + 1, old @tuner.interval)
+
+  claim if succeeds {
+    (result.redesign is not :not_due)
+      == ((was_owed or result.learning == :learned)
+        and elapsed == @tuner.interval
+        and not @is_paused())
+  }
+
+  claim if succeeds and result.redesign is not :not_due {
+    @samples_since_design() == 0 and not @is_redesign_owed()
+  } else {
+    @samples_since_design() == elapsed
+      and @is_redesign_owed() == (was_owed or (succeeds and result.learning == :learned))
+  }
+
   // Only the user starts or ends a pause, and every step in one says so and makes no redesign.
   claim @is_paused() == (old self).is_paused()
   claim if succeeds { (result.learning == :paused) == @is_paused() }
@@ -270,6 +288,7 @@ pub fn Regulator.override(edit self, command: F64) fails BadCommand {
     and identical(@model(), (old self).model())
     and identical(@rejection(), (old self).rejection())
   claim identical(@learner.gate.recent, old @learner.gate.recent)
+  claim identical(@tuner, old @tuner)
   claim @is_paused() == (old self).is_paused()
 
   // It asks for a move if it changes the command by at least half of `min_variation`, unless it

@@ -143,11 +143,16 @@ pub fn Learner.observe(
   claim (result == :paused) == @is_paused
   claim if @gate.is_quiet(old @model.delay) and not @is_paused { result == :frozen }
   claim result == :learned or identical(@model, old @model)
+  claim @model.order() == (old @model).order()
+    and @model.command_weights.size == old @model.command_weights.size
+    and @model.delay <= old @candidates.delays.longest
+
+  // Otherwise the fits change only in a warm-up, or to start afresh after a change in the process.
   claim result == :learned
     or identical(@candidates, old @candidates)
     or (result == :waiting and old @warm_up > 0.0)
-    or old @is_provisional
-    or (old @candidates).is_contradicted(@evidence, @model.delay)
+    or (result is :waiting | :overflowed
+      and (old @is_provisional or (old @candidates).is_contradicted(@evidence, old @model.delay)))
 
   // The weights are the ones that were fitted for the model's own delay.
   claim if result == :learned {
