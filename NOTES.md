@@ -63,7 +63,7 @@ None.
   an unstable loop can recover. It doesn't try to tell them from a load that cycles.
 - A guess of the second order or higher stands, with its delay, until the fit has had two time constants of
   samples to learn from. Those are reported as `waiting`.
-- A sample whose error is over ten times the best fit's usual one shows a change in the process, once that fit
+- A sample that no delay explains to within ten times the usual error shows a change in the process, once the fit
   has a time constant of samples. All earlier samples are then forgotten, unless `memory` is infinite. The
   model stands in for the guess, and a model of one lag stands for one time constant of samples.
 - If that sample comes over a fifth of a time constant into a move's learning, it may be a change of load, so

@@ -87,21 +87,35 @@ pub fn Candidates.refine(edit self, evidence: Evidence) -> Bool {
   true
 }
 
-// Whether the latest sample is too far from the best fit to have come from the same process as the
-// earlier ones. With under a time constant of those, their misfit may be small by luck. An endless
-// memory takes all its samples to be from one process.
+// Whether the latest sample would add too much to the least misfit to have come from the same
+// process as the earlier ones. With under a time constant of those, their misfit may be small by
+// luck. An endless memory takes all its samples to be from one process.
 pub fn Candidates.is_contradicted(self, evidence: Evidence, present: Size) -> Bool {
   proved require @suit(evidence)
   require @delays.has(present)
 
-  delay = @best_delay(present)
+  if not (@forgetting < 1.0 and @sample_count > @luck_in_samples / 2.0) { return false }
+  best = @best_delay(present)
+  usual = (@fit(best).misfit + rounding_share * @squared_effects) / @sample_count
+  most = @fit(best).misfit + contradiction_in_usual_misfits * usual
+  if not @would_exceed(most, evidence, best) { return false }
+
+  // Until a move arrives, the longer delays are tied, so another of them may explain the sample.
+  for delay in @delays.shortest..=@delays.longest {
+    if not @would_exceed(most, evidence, delay) { return false }
+  }
+
+  true
+}
+
+// Whether the latest sample would take this delay's misfit over a limit, without overflowing it.
+fn Candidates.would_exceed(self, limit: F64, evidence: Evidence, delay: Size) -> Bool {
+  proved require @suit(evidence)
+  require @delays.has(delay)
+
   fit = @fit(delay)
-  usual = (fit.misfit + rounding_share * @squared_effects) / @sample_count
-  added = fit.added_misfit(evidence.causes(delay), evidence.effect())
-  @forgetting < 1.0
-    and @sample_count > @luck_in_samples / 2.0
-    and added.is_finite()
-    and added > contradiction_in_usual_misfits * usual
+  misfit = fit.misfit + fit.added_misfit(evidence.causes(delay), evidence.effect())
+  misfit.is_finite() and misfit > limit
 }
 
 // The delay that best explains the samples, unless it isn't clearly better than the present one.

@@ -179,3 +179,13 @@ test "a move counts once it has come through a delay that was learned" {
   expect trial.outputs[2800..=2800 + delay].all(output => output.learning == :frozen)
   expect trial.outputs[2801 + delay].learning == :learned
 }
+
+test "a delay that jumps by more than a time constant is found in slight noise" {
+  var trial = Trial(settings_with(Model.lags(2.0, [7.0]), DelayRange(0, 15)))
+  trial.noise = 0.03
+  trial.rng = random.new(each(0..10))
+  trial.run_to(900)
+  trial.process.truth.delay = 13
+  trial.run_to(1400)
+  expect trial.delays() == (13, 13)
+}
