@@ -39,8 +39,8 @@ None.
   by `memory`, with that delay's own weights. A tie or a slight gain keeps the delay that the model has.
 - A gain is slight unless it cuts the squared error by over 10%, and by more than luck or rounding could.
   That's a factor of e when two time constants of samples have been learned from, and more with fewer.
-- When no model explains the samples exactly, the model's drive (the sum of its command weights) falls only as
-  far as they call for. Least squares alone would make the process look slower and weaker than it is.
+- When the fit's errors linger, unlike noise, the model's drive (the sum of its command weights) falls below its
+  recent mean only as far as they call for. Least squares alone would make the process look slower and weaker.
 - A guess counts for as much with a range as without one.
 - A model is implausible if it predicts a step response outside `plausible_step`, pushes the wrong way in
   the long run, or has a weight that isn't finite.

@@ -57,6 +57,8 @@ pub type Learner {
   blank_fit: Fit,
   // How many more samples the fit needs before it replaces the model.
   warm_up: F64,
+  // The mean of the model's drive, which fades by `memory`. Its last drive may be a fluke of noise.
+  usual_drive: F64,
   // How many samples in a row the gate has let through, leaving out those that were missed.
   open_for: F64 = 0.0,
   // Whether the fit was started by a change, which may have still been going on in its samples.
@@ -99,6 +101,7 @@ pub fn Learner.new(
     evidence: Evidence(guess, delays, time_constant),
     time_constant,
     blank_fit,
+    usual_drive: guess.drive(),
     warm_up: warm_up_for(guess) * time_constant,
   }
 }
@@ -158,7 +161,7 @@ pub fn Learner.observe(
   claim if result == :learned {
     identical(
       @model.reading_weights + @model.command_weights,
-      @candidates.fit(@model.delay).weights_with_sum_near(@model.order(), (old @model).drive()),
+      @candidates.fit(@model.delay).weights_with_sum_near(@model.order(), old @usual_drive),
     )
   }
 
@@ -231,9 +234,10 @@ fn Learner.refit(edit self) -> Learning {
   // Smoothed readings nearly predict themselves, so when no model explains the samples, the least
   // misfit is that of a slow one with hardly any drive. Its controller would push far too hard.
   order = @model.order()
-  weights = @candidates.fit(@model.delay).weights_with_sum_near(order, @model.drive())
+  weights = @candidates.fit(@model.delay).weights_with_sum_near(order, @usual_drive)
   @model.reading_weights = copy weights[..order]
   @model.command_weights = copy weights[order..]
+  @usual_drive += (1.0 - @blank_fit.forgetting) * (@model.drive() - @usual_drive)
   :learned
 }
 

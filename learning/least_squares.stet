@@ -11,6 +11,10 @@ pub type Fit {
   // The sum of the squared errors that those weights leave in the samples, each by its importance,
   // plus what it costs to depart from the guess.
   pub readonly misfit: F64 = 0.0,
+  // The part of that misfit that lingers from one sample to the next, as noise mostly doesn't. It's
+  // the sum of each error times the one before, so it can be negative.
+  lingering_misfit: F64 = 0.0,
+  last_error: F64 = 0.0,
   // What each new sample multiplies the importance of all the earlier ones by.
   pub readonly forgetting: F64,
   columns: List<Column>,
@@ -90,6 +94,8 @@ pub fn Fit.refined(self, inputs: [F64], output: F64) -> Fit? {
   error = output - math.dot(@weights, inputs)
   for index, gain in gains { next.weights[index] += gain * error }
   next.misfit = @forgetting * (@misfit + error * (error / error_variance))
+  next.last_error = error / error_variance.sqrt()
+  next.lingering_misfit = @forgetting * (@lingering_misfit + next.last_error * @last_error)
   if next.is_sound() { next } else { none }
 }
 
@@ -98,7 +104,8 @@ pub fn Fit.refined(self, inputs: [F64], output: F64) -> Fit? {
 //
 // Errors in the inputs make least squares shrink that sum. Measuring the misfit as a share of the
 // sum's square would stretch it instead. So the sum may go the way of `preferred`'s sign by as much
-// as those two answers differ, which is nothing if the fit is exact.
+// as those two answers differ. Only the misfit that lingers counts, since noise shrinks the sum far
+// less than it would stretch it.
 pub fn Fit.weights_with_sum_near(self, start: Size, preferred: F64) -> List<F64> {
   claim result.size == @weights.size
 
@@ -106,7 +113,7 @@ pub fn Fit.weights_with_sum_near(self, start: Size, preferred: F64) -> List<F64>
   covariances = @covariance_times(summed)
   variance = math.dot(summed, covariances)
   shrunk = math.dot(summed, @weights)
-  doubt = @misfit.sqrt() * variance.sqrt()
+  doubt = max(@lingering_misfit, 0.0).sqrt() * variance.sqrt()
   stretch = doubt * min(doubt / shrunk.abs(), largest_stretch)
   shift = if preferred > 0.0 {
     (preferred - shrunk).clamp(0.0, stretch)

@@ -104,6 +104,7 @@ test "a sum of weights is stretched at most to where the misfit is the least sha
     rows.push(row)
   }
 
+  fit.lingering_misfit = fit.misfit
   stretched = fit.weights_with_sum_near(1, sign * 1e9)
   (least, most) = (fit.weights[1..].sum(), stretched[1..].sum())
   for _ in 0..20 {
@@ -115,4 +116,15 @@ test "a sum of weights is stretched at most to where the misfit is the least sha
   between = (least + most) / 2.0
   expect fit.weights_with_sum_near(1, between)[1..].sum().is_near(between, 1e-9)
   expect fit.weights_with_sum_near(1, least / 2.0) == fit.weights
+}
+
+test "it's stretched only by errors that linger" {
+  (flip, stretches) = each((1.0, true), (-1.0, false))
+  var rng = random.new(1), fit = Fit([1.0], [100.0], 1.0)
+  for sample in 0..100 {
+    input = rng.normal()
+    fit = fit.refined([input], input + flip.powi(sample)) else panic("these are small numbers")
+  }
+
+  expect (fit.weights_with_sum_near(0, 1.5) != fit.weights) == stretches
 }

@@ -189,3 +189,12 @@ test "a delay that jumps by more than a time constant is found in slight noise" 
   trial.run_to(1400)
   expect trial.delays() == (13, 13)
 }
+
+test "a new delay is found even in noise that keeps the commands varying" {
+  var trial = Trial(settings_with())
+  trial.noise = 0.5
+  trial.rng = random.new(each(0..10))
+  delay = each(6, 18)
+  trial.run_with_change(oven(delay))
+  expect (trial.regulator.model().delay - delay).abs() <= 1
+}
