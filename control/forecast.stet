@@ -9,6 +9,10 @@ import ./model { Model }
 // process doesn't settle. They may take this long.
 const slowest_motion_in_time_constants = 100.0
 
+// Models are learned from gaps that the forecast has bridged. If it took up every new one, the two
+// could feed on each other's rounding, so it passes over any whose weights are within this share.
+const least_change_of_model = 0.01
+
 pub type Forecast {
   slowest_pole: F64,
   // The model that it goes by, with its poles pulled in to that one.
@@ -49,7 +53,15 @@ pub fn Forecast.new(
 pub fn Forecast.go_by(edit self, model: Model) {
   proved require @suits(model)
 
-  @model = with_poles_within(model, @slowest_pole)
+  next = with_poles_within(model, @slowest_pole)
+  is_alike = next.delay == @model.delay
+    and are_alike(next.reading_weights, @model.reading_weights)
+    and are_alike(next.command_weights, @model.command_weights)
+  if not is_alike { @model = next }
+}
+
+fn are_alike(a: [F64], b: [F64]) -> Bool {
+  polynomial.norm(polynomial.subtract(a, b)) <= least_change_of_model * polynomial.norm(b)
 }
 
 fn with_poles_within(model: Model, radius: F64) -> Model {

@@ -79,3 +79,9 @@ test "nothing is learned while more than two in five of the readings are lost" {
   run = Scenario { settings, loss, samples: 2000 }.run()
   expect run.learned_at.is_empty() != learns
 }
+
+test "nor do they over a long run, for a response that's far quicker than the process" {
+  settings = settings_for(Model.lags(2.0, [30.0, 20.0, 10.0], each(0, 2)), each(4.0, 5.0, 6.0))
+  run = Scenario { settings, loss: Loss.last_of(1, each(3, 4, 5, 10)), samples: 16_000 }.run()
+  expect run.unsettled_by() <= 0.1
+}
