@@ -29,7 +29,7 @@ const onset_in_time_constants = 0.2
 const gain_doubt_after_change = 30.0
 
 // With more of the readings lost than this, the fit would mostly be learning its own forecast.
-const largest_lost_share = 0.4
+const largest_lost_share = 0.3
 
 // What a sample did for the model. Only the first of these changes it.
 pub type Learning =

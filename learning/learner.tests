@@ -114,9 +114,9 @@ test "a guess of a higher order stands until the fit has had two time constants 
   expect learner.observe(1.0, 1.0) == :learned and learner.model != guess
 }
 
-// The window is 26 samples, so the 11th loss in it is one too many.
+// The window is 26 samples, so the 8th loss in it is one too many.
 test "learning waits for one window after a loss that makes the readings too sparse" {
-  (losses, wait) = each((10, 0), (11, 26))
+  (losses, wait) = each((7, 0), (8, 26))
   var process = Process { truth: Kind.slow.model() }
   var learner = Learner(process.truth, DelayRange.only(0), 8.0, 0.01, F64.infinity())
   shake(edit learner, edit process, 100)

@@ -72,9 +72,13 @@ test "the gaps that are learned across don't move a right guess" {
   expect are_near(run.regulator.model().command_weights, guess.command_weights, 1e-9)
 }
 
-test "nothing is learned while more than two in five of the readings are lost" {
-  (loss, learns) =
-    each((Loss.last_of(1, 3), true), (Loss.last_of(1, 2), false), (Loss.last_of(2, 3), false))
+test "nothing is learned while more than three in ten of the readings are lost" {
+  (loss, learns) = each(
+    (Loss.last_of(1, 4), true),
+    (Loss.last_of(1, 3), false),
+    (Loss.last_of(1, 2), false),
+    (Loss.last_of(2, 3), false),
+  )
   settings = settings_for(Model.lags(2.0, [30.0, 10.0, 5.0], 2))
   run = Scenario { settings, loss, samples: 2000 }.run()
   expect run.learned_at.is_empty() != learns
