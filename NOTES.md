@@ -1,7 +1,8 @@
 # Notes
 
 ## Open questions about the spec
-None.
+- Is rule 15 meant for a process that's unstable? The command has to be held through a gap, and such a process
+  can get away in a long one whatever it is. So the rule is taken to be for a process that settles.
 
 ## Rules that must always hold
 1. A nearly singular or implausible model never gets to run my process. I'm told why, and the last

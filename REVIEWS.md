@@ -1,5 +1,7 @@
 # Reviews
 
+Bugs 1, 2, 3, 5 and 6 below have since been fixed, and a narrower plausible step stays refused by the owner's choice.
+
 ## 2027-01-08, at e490a10
 
 Four bugs were found. The code wasn't changed.
