@@ -102,6 +102,7 @@ pub fn Regulator.new(settings: Settings, command: F64) -> Regulator fails SetupE
       and result.rejection() is none
       and not result.is_redesign_owed()
       and not result.is_paused()
+      and identical(result.applied_command(), command)
   }
 
   claim if fails :guess_rejected(why) {
