@@ -92,7 +92,8 @@
   A pause whose steps all failed still counts. As after a long gap, a step in that window is `frozen`,
   and not `waiting`, if the commands carry too little variation.
 - An accepted controller takes over at the next sample. At rest, that doesn't move the command. In a move,
-  it allows for the commands that the actuator really had over its own delay, even if that's a new one.
+  it allows for the commands that the actuator really had over its own delay, even if that's a new one. For an
+  actuator that's reported by `report_applied`, control goes by halfway between the command and the report.
 - A rejected model is still returned, keeps its delay, and goes on learning. The controller in charge keeps
   the delay that it was designed for.
 - If working out a command overflows, the step fails and counts as missed. A sample that overflows the
