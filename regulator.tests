@@ -1,14 +1,6 @@
-fn oven() -> Settings {
-  Settings {
-    guess: Model.lags(2.0, [30.0]),
-    time_constant: 10.0,
-    commands: Range(0.0, 100.0),
-    readings: Range(-50.0, 500.0),
-    plausible_step: PlausibleStep { after: 30, moves: Range(0.2, 5.0) },
-    min_variation: 2.0,
-    redesign_interval: 10,
-  }
-}
+import ./tests/setups { oven_settings }
+
+fn oven() -> Settings { oven_settings(Model.lags(2.0, [30.0])) }
 
 test "the first command comes from the guess" {
   var regulator = Regulator(oven(), 40.0)

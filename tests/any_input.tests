@@ -1,7 +1,7 @@
 // The rules, as a caller can see them, under inputs that no real process would give.
 import regulator { DelayRange, PlausibleStep, Range, Regulator, Settings }
 import ../helpers { Kind }
-import ./plant { settings_for }
+import ./setups { unit_settings }
 
 type Call =
   | ordinary(i8, i8)
@@ -19,7 +19,7 @@ test "the rules hold through any calls" (kind: Kind, interval: Interval, calls: 
   delays = each(none, DelayRange(delay / 2, delay + 3))
   allowed = delays else DelayRange(delay, delay)
   settings = Settings {
-    ..settings_for(kind.model()),
+    ..unit_settings(kind.model()),
     delays,
     readings: Range(-8e307, 8e307),
     redesign_interval: interval,
@@ -81,7 +81,14 @@ test "settings that are accepted can be run" (
   memory: F64?,
 ) {
   delays = each(none, DelayRange(0, 8))
-  settings = Settings { ..settings_for(kind.model()), time_constant, min_variation, memory, delays }
+  settings = Settings {
+    ..unit_settings(kind.model()),
+    time_constant,
+    min_variation,
+    memory,
+    delays,
+  }
+
   var running = Regulator(settings, 0.0) catch _ { return }
   for sample in 0..60 {
     output = running.step(F64(sample % 7), F64(sample % 5))

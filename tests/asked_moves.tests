@@ -2,7 +2,8 @@
 // load, and is waited out.
 import regulator { Learning }
 import ../helpers { Kind }
-import ./plant { Plant, settings_for }
+import ./plant { Plant }
+import ./setups { unit_settings }
 
 // Three time constants of 8, and a sample for each weight.
 const window = 26
@@ -10,7 +11,7 @@ const window = 26
 // Its `min_variation` is 0.1.
 fn resting() -> Plant {
   truth = Kind.slow.model()
-  var rig = Plant(truth, settings_for(truth))
+  var rig = Plant(truth, unit_settings(truth))
   rig.run(0.0)
   rig
 }
@@ -58,7 +59,7 @@ test "a setpoint that comes with a bad reading asks for nothing" {
 
 test "learning waits for one window after the first reading, even for a move that was asked for" {
   truth = Kind.slow.model()
-  var rig = Plant(truth, settings_for(truth))
+  var rig = Plant(truth, unit_settings(truth))
   for sample in 0..window + 5 {
     rig.run(F64(sample % 2), 1)
     expect (rig.outputs[0].learning == :learned) == (sample >= window)

@@ -1,22 +1,13 @@
 // An oven whose delay changes, under a regulator that's given a range for it.
 import random
-import regulator { DelayRange, Model, Output, PlausibleStep, Range, Regulator, Settings }
-import ../helpers { Process }
+import regulator { DelayRange, Model, Regulator, Settings }
+import ./setups { oven_settings }
 import ./trial { Trial }
 
 fn oven(delay: Size = 10, gain: F64 = 2.0) -> Model { Model.lags(gain, [30.0], delay) }
 
 fn settings_with(guess: Model = oven(), delays: DelayRange? = DelayRange(2, 20)) -> Settings {
-  Settings {
-    guess,
-    delays,
-    time_constant: 10.0,
-    commands: Range(0.0, 100.0),
-    readings: Range(-50.0, 500.0),
-    plausible_step: PlausibleStep { after: 30, moves: Range(0.2, 5.0) },
-    min_variation: 2.0,
-    redesign_interval: 10,
-  }
+  Settings { ..oven_settings(guess), delays }
 }
 
 test "a move counts once it has come through the model's delay" {

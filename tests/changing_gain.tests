@@ -1,7 +1,8 @@
 // A process whose gain changes from the guess's 2.
 import random
 import regulator { DelayRange, Model, PlausibleStep, Range, Settings }
-import ./scenario { Change, Scenario, settings_for }
+import ./scenario { Change, Scenario }
+import ./setups { oven_settings }
 
 data Oven {
   lags: List<F64>,
@@ -16,7 +17,7 @@ fn Oven.changed(self) -> Model { Model.lags(@new_gain, @lags, @delay) }
 
 fn Oven.scenario(self, at: Int = 2000, over: Int = 1) -> Scenario {
   settings = Settings {
-    ..settings_for(Model.lags(2.0, @lags, @delay), @time_constant),
+    ..oven_settings(Model.lags(2.0, @lags, @delay), @time_constant),
     delays: @delays,
     plausible_step: PlausibleStep { after: 30, moves: @moves },
   }

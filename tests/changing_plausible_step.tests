@@ -1,6 +1,7 @@
 // Changing the plausible step while the regulator runs.
 import regulator { Model, Output, PlausibleStep, Range, Regulator, Settings }
 import ../helpers { Process }
+import ./setups { oven_settings }
 import ./trial { Trial }
 
 const narrow = PlausibleStep { after: 30, moves: Range(0.8, 2.0) }
@@ -11,15 +12,7 @@ const too_narrow = PlausibleStep { after: 30, moves: Range(0.8, 3.0) }
 fn oven(gain: F64) -> Model { Model.lags(gain, [30.0], 2) }
 
 fn settings_with(plausible_step: PlausibleStep) -> Settings {
-  Settings {
-    guess: oven(2.0),
-    time_constant: 10.0,
-    commands: Range(0.0, 100.0),
-    readings: Range(-50.0, 500.0),
-    plausible_step,
-    min_variation: 2.0,
-    redesign_interval: 10,
-  }
+  Settings { ..oven_settings(oven(2.0)), plausible_step }
 }
 
 // Stops just before the step of sample `end`. The guess has a gain of 2.

@@ -2,11 +2,12 @@
 import random
 import regulator { DelayRange, Model, Range, Settings }
 import ../helpers { Kind }
-import ./plant { Plant, settings_for, with_gain }
+import ./plant { Plant, with_gain }
+import ./setups { unit_settings }
 
 // A plant that began with a wrong guess, and has had time to learn.
 fn tuned(truth: Model) -> Plant {
-  var rig = Plant(truth, settings_for(with_gain(truth, 1.5)))
+  var rig = Plant(truth, unit_settings(with_gain(truth, 1.5)))
   rig.cycle(3)
   rig
 }
@@ -24,7 +25,7 @@ test "the chosen response comes back after the process's gain changes" {
 test "without redesigns, that response is lost" {
   truth = Kind.slow.model()
   var rig = Plant(with_gain(truth, each(0.3, 3.0)), Settings {
-    ..settings_for(truth),
+    ..unit_settings(truth),
     redesign_interval: 100_000,
   })
 
@@ -41,7 +42,7 @@ test "the chosen response comes back after the process's lag changes" {
 
 test "the chosen response comes back after the process's delay changes within its range" {
   guess = Model { ..each(Kind.all).model(), delay: 4 }
-  var rig = Plant(guess, Settings { ..settings_for(guess), delays: DelayRange(0, 8) })
+  var rig = Plant(guess, Settings { ..unit_settings(guess), delays: DelayRange(0, 8) })
   rig.cycle(2)
   rig.process.truth.delay = each(1, 7)
   rig.cycle(8)
@@ -61,7 +62,7 @@ test "a small lag or delay that the model leaves out does little harm" {
     Model.lags(1.0, [20.0], delay: 6),
     Model.lags(1.0, [20.0, 1.0], delay: 5),
   )
-  var rig = Plant(truth, settings_for(Model.lags(2.0, [20.0], delay: 5)))
+  var rig = Plant(truth, unit_settings(Model.lags(2.0, [20.0], delay: 5)))
   rig.cycle(10)
   rig.run(1.0, 45)
   expect rig.process.readings.all(reading => -0.1 < reading < 1.1)
@@ -80,7 +81,7 @@ test "a loop that turns unstable at a steady setpoint recovers by itself" {
 
 test "a noisy sensor doesn't spoil the fit" (seed: Int) {
   truth = Kind.all[seed.floor_mod(Kind.all.size)].model()
-  var rig = Plant(truth, Settings { ..settings_for(with_gain(truth, 2.0)), min_variation: 0.3 })
+  var rig = Plant(truth, Settings { ..unit_settings(with_gain(truth, 2.0)), min_variation: 0.3 })
   rig.rng = random.new(seed)
   rig.noise = 0.003
   rig.cycle(4)
@@ -89,7 +90,7 @@ test "a noisy sensor doesn't spoil the fit" (seed: Int) {
 
 test "losing one reading in ten doesn't spoil the fit" {
   truth = each(Kind.all).model()
-  var rig = Plant(truth, settings_for(with_gain(truth, 2.0)))
+  var rig = Plant(truth, unit_settings(with_gain(truth, 2.0)))
   rig.loss = 0.1
   rig.cycle(4)
   rig.loss = 0.0
@@ -118,7 +119,7 @@ test "changes of load don't spoil the fit" {
 
 test "nor does one that comes in the middle of a move" {
   truth = each(Kind.all).model()
-  var rig = Plant(truth, settings_for(truth))
+  var rig = Plant(truth, unit_settings(truth))
   rig.cycle(3)
   rig.run(1.0, truth.delay + each(5, 12))
   rig.process.load = each(0.5, -0.5)
@@ -150,7 +151,7 @@ test "an outage of the sensor in the middle of a move doesn't spoil the fit" {
 
 test "nor does an outage that's shorter than the process's delay" {
   var rig =
-    Plant(Model.lags(1.0, [20.0], delay: 40), settings_for(Model.lags(1.5, [20.0], delay: 40)))
+    Plant(Model.lags(1.0, [20.0], delay: 40), unit_settings(Model.lags(1.5, [20.0], delay: 40)))
   rig.cycle(4)
   rig.run(1.0, each(3, 30))
   rig.loss = 1.0
@@ -163,7 +164,7 @@ test "nor does an outage that's shorter than the process's delay" {
 
 test "an accepted controller takes over at the next sample, and not before" {
   truth = Kind.slow.model()
-  settings = settings_for(with_gain(truth, 2.0))
+  settings = unit_settings(with_gain(truth, 2.0))
   var rig = Plant(truth, settings)
   var fixed = Plant(truth, Settings { ..settings, redesign_interval: 100_000 })
   for setpoint in [0.0, 1.0] {
@@ -202,7 +203,7 @@ test "so does one that fails altogether" {
 
 test "a process with a pole that commands can't reach is rejected as nearly singular" {
   guess = Model { reading_weights: [1.45, -0.475], command_weights: [0.02, 0.005] }
-  var rig = Plant(guess, Settings { ..settings_for(guess), max_condition: 300.0 })
+  var rig = Plant(guess, Settings { ..unit_settings(guess), max_condition: 300.0 })
   rig.process.truth = Model { ..guess, command_weights: [0.05, -0.025] }
   rig.cycle(6)
   expect rig.regulator.rejection() is some(:nearly_singular(_))
@@ -215,7 +216,7 @@ test "the command's units make no difference" {
   unit = 2.0.powi(each(-40, 40))
   truth = Kind.two_lags.model()
   settings = Settings {
-    ..settings_for(with_gain(truth, 1.5 / unit)),
+    ..unit_settings(with_gain(truth, 1.5 / unit)),
     commands: Range(-20.0 * unit, 20.0 * unit),
     min_variation: 0.1 * unit,
   }

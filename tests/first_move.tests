@@ -1,11 +1,12 @@
 // The fit knows least during the first move, so that's when noise could mislead it most.
 import random
 import regulator { DelayRange, Model, Settings }
-import ./plant { Plant, settings_for }
+import ./plant { Plant }
+import ./setups { unit_settings }
 
 test "noise isn't learned from while a move is on its way through the delay" {
   truth = Model.lags(1.0, [20.0], delay: 20)
-  var rig = Plant(truth, settings_for(truth))
+  var rig = Plant(truth, unit_settings(truth))
   rig.noise = 0.001
   rig.run(0.0)
   expect rig.departure() < 0.05
@@ -14,7 +15,7 @@ test "noise isn't learned from while a move is on its way through the delay" {
 
 test "the first few samples don't overturn a good second-order guess" {
   truth = Model.lags(1.0, [20.0, 6.0], delay: 20)
-  var rig = Plant(truth, Settings { ..settings_for(truth), min_variation: 0.3 })
+  var rig = Plant(truth, Settings { ..unit_settings(truth), min_variation: 0.3 })
   rig.noise = 0.0003
   rig.run(0.0)
   expect rig.departure() < 0.05
@@ -33,7 +34,7 @@ test "a perfect guess keeps its response, if jitter is under a third of min_vari
   var rng = random.new(1)
   for seed in 0..300 {
     lags = List.filled_by(1 + rng.below(3), _ => 2.0 + 18.0 * rng.float())
-    settings = settings_for(Model.lags(1.0, lags, delay: rng.below(40)))
+    settings = unit_settings(Model.lags(1.0, lags, delay: rng.below(40)))
     var rig = Plant(settings.guess, settings)
     rig.rng = random.new(seed)
     rig.noise = noise_for_jitter(0.3 * settings.min_variation, settings)
@@ -50,7 +51,7 @@ test "nor does that much noise move a perfect guess's delay, or spoil its respon
   lags = List.filled_by(1 + rng.below(3), _ => 2.0 + 18.0 * rng.float())
   delay = rng.below(40)
   settings = Settings {
-    ..settings_for(Model.lags(1.0, lags, delay)),
+    ..unit_settings(Model.lags(1.0, lags, delay)),
     delays: DelayRange(rng.between(0, delay), delay + rng.below(25)),
   }
 

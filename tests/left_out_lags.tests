@@ -1,11 +1,12 @@
 // A guess of one lag, for a process that also has smaller ones.
 import random
 import regulator { DelayRange, Model, Settings }
-import ./scenario { Scenario, settings_for }
+import ./scenario { Scenario }
+import ./setups { oven_settings }
 
 test "an oven settles when its lag of 8 is counted as delay" {
   delays = each(DelayRange(0, 12), DelayRange(8, 12), none)
-  settings = Settings { ..settings_for(Model.lags(2.0, [30.0], 10)), delays }
+  settings = Settings { ..oven_settings(Model.lags(2.0, [30.0], 10)), delays }
   expect Scenario { settings, truth: Model.lags(2.0, [30.0, 8.0], 2) }.run().unsettled_by() <= 0.1
 }
 
@@ -28,7 +29,7 @@ test "any oven settles if its guess and its range of delays follow README.md's r
   lag = left_out + (100.0 - left_out) * rng.float().powi(2)
 
   settings = Settings {
-    ..settings_for(Model.lags(2.0, [lag], counted), F64(time_constant)),
+    ..oven_settings(Model.lags(2.0, [lag], counted), F64(time_constant)),
     delays: DelayRange(max(0, bare - 2), counted + 2),
   }
 

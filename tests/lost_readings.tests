@@ -2,16 +2,17 @@
 import random
 import regulator { DelayRange, Model, PlausibleStep, Range, Settings }
 import ../helpers { are_near }
-import ./scenario { Change, Loss, Scenario, settings_for }
+import ./scenario { Change, Loss, Scenario }
+import ./setups { oven_settings }
 
 test "losing every other reading doesn't spoil a perfect guess of three lags" {
-  settings = settings_for(Model.lags(2.0, [30.0, 10.0, 5.0], 2))
+  settings = oven_settings(Model.lags(2.0, [30.0, 10.0, 5.0], 2))
   run = Scenario { settings, loss: Loss.last_of(1, 2) }.run()
   expect run.stray() <= 1.0 and run.unsettled_by() <= 0.1
 }
 
 test "a change of gain is still followed when one reading in ten is lost" {
-  settings = settings_for(Model.lags(2.0, [30.0, 10.0], 2))
+  settings = oven_settings(Model.lags(2.0, [30.0, 10.0], 2))
   change = Change { into: Model.lags(3.0, [30.0, 10.0], 2) }
   run = Scenario { settings, change, loss: Loss.last_of(1, 10) }.run()
   expect run.unsettled_by() <= 0.1 and run.controller_gain().is_near(3.0, 0.15)
@@ -21,7 +22,7 @@ fn random_settings(edit rng: random.Rng) -> Settings {
   delay = rng.below(11)
   guess = Model.lags(2.0, List.filled_by(1 + rng.below(3), _ => 3.0 + 37.0 * rng.float()), delay)
   Settings {
-    ..settings_for(guess, 6.0 + 14.0 * rng.float()),
+    ..oven_settings(guess, 6.0 + 14.0 * rng.float()),
     plausible_step: PlausibleStep { after: 30, moves: Range(0.02, 5.0) },
     delays: if rng.chance(0.5) { DelayRange(0, delay + 4) } else { none },
   }
@@ -63,7 +64,7 @@ test "nor does a sensor that's far slower than the chosen response" {
 test "the gaps that are learned across don't move a right guess" {
   guess = Model.lags(2.0, [30.0, 10.0, 5.0], 2)
   run = Scenario {
-    settings: settings_for(guess),
+    settings: oven_settings(guess),
     loss: Loss.last_of(each(1, 2), 10),
     samples: 2000,
   }.run()
@@ -79,13 +80,13 @@ test "nothing is learned while more than three in ten of the readings are lost" 
     (Loss.last_of(1, 2), false),
     (Loss.last_of(2, 3), false),
   )
-  settings = settings_for(Model.lags(2.0, [30.0, 10.0, 5.0], 2))
+  settings = oven_settings(Model.lags(2.0, [30.0, 10.0, 5.0], 2))
   run = Scenario { settings, loss, samples: 2000 }.run()
   expect run.learned_at.is_empty() != learns
 }
 
 test "nor do they over a long run, for a response that's far quicker than the process" {
-  settings = settings_for(Model.lags(2.0, [30.0, 20.0, 10.0], each(0, 2)), each(4.0, 5.0, 6.0))
+  settings = oven_settings(Model.lags(2.0, [30.0, 20.0, 10.0], each(0, 2)), each(4.0, 5.0, 6.0))
   run = Scenario { settings, loss: Loss.last_of(1, each(3, 4, 5, 10)), samples: 16_000 }.run()
   expect run.unsettled_by() <= 0.1
 }

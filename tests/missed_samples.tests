@@ -1,14 +1,15 @@
 // What a failed step does: time passes for every part of the regulator, and the command is held.
 import regulator { Learning, Model, Regulator, Settings }
 import ../helpers { Kind }
-import ./plant { Plant, settings_for }
+import ./plant { Plant }
+import ./setups { unit_settings }
 
 // These fail by a bad reading, by a bad setpoint and by both.
 const bad_samples = [(1.0, F64.nan()), (1.0, 1000.5), (-1000.5, 0.3), (F64.nan(), F64.infinity())]
 
 test "readings that are lost while a move is on its way don't make it overshoot" {
   truth = Model.lags(1.0, [20.0], delay: 12)
-  var rig = Plant(truth, Settings { ..settings_for(truth), redesign_interval: 100_000 })
+  var rig = Plant(truth, Settings { ..unit_settings(truth), redesign_interval: 100_000 })
   rig.run(0.0)
   rig.run(1.0, 4)
   rig.loss = 1.0
@@ -21,7 +22,7 @@ test "readings that are lost while a move is on its way don't make it overshoot"
 
 test "missed samples count toward the spacing of redesigns" {
   truth = Kind.slow.model()
-  var rig = Plant(truth, Settings { ..settings_for(truth), redesign_interval: 125 })
+  var rig = Plant(truth, Settings { ..unit_settings(truth), redesign_interval: 125 })
   rig.run(0.0, 120)
   rig.run(1.0, 3)
   expect rig.outputs[2].learning == :learned and rig.outputs[2].redesign == :not_due
@@ -34,7 +35,7 @@ test "missed samples count toward the spacing of redesigns" {
 test "learning carries on after a short gap, and waits for one window after a longer one" {
   (gap, wait) = each((1, 0), (2, 0), (3, 26), (40, 26))
   truth = Kind.slow.model()
-  var rig = Plant(truth, settings_for(truth))
+  var rig = Plant(truth, unit_settings(truth))
   rig.run(0.0)
   rig.run(1.0, 3)
   rig.loss = 1.0
@@ -52,7 +53,7 @@ test "learning carries on after a short gap, and waits for one window after a lo
 
 test "one lost reading in a move doesn't slam the command the other way" {
   truth = Model.lags(1.0, [30.0, 20.0])
-  var rig = Plant(truth, settings_for(truth))
+  var rig = Plant(truth, unit_settings(truth))
   rig.run(0.0)
   rig.run(5.0, 12)
   rig.loss = 1.0
@@ -70,7 +71,7 @@ test "losing samples of a steady movement only holds the command" (
   setpoint_slope: i8,
   reading_slope: i8,
 ) {
-  var running = Regulator(Settings { ..settings_for(kind.model()), redesign_interval: 1000 }, 0.0)
+  var running = Regulator(Settings { ..unit_settings(kind.model()), redesign_interval: 1000 }, 0.0)
   var twin = copy running
   (bad_setpoint, bad_reading) = each(bad_samples)
   for sample in 0..40 {
@@ -96,7 +97,7 @@ test "a process that's at its setpoint after a long outage is left alone" (
   before: List<(i8, i8)>,
   level: i8,
 ) {
-  var running = Regulator(settings_for(kind.model()), 0.0)
+  var running = Regulator(unit_settings(kind.model()), 0.0)
   for (setpoint, reading) in before { _ = running.step(F64(setpoint), F64(reading)) }
   running.override(5.0)
   for _ in 0..40 { expect running.step(0.0, F64.nan()) fails }

@@ -1,7 +1,7 @@
 import regulator { Model, Regulator }
 import ../helpers { Kind, Process }
-import ./plant { Plant, settings_for, settling, with_gain }
-import ./scenario
+import ./plant { Plant, settling, with_gain }
+import ./setups { oven_settings, unit_settings }
 
 // Runs with something between the regulator and the process, which may change each command.
 fn run_through(edit rig: Plant, setpoint: F64, actuator: fn(F64) -> F64) {
@@ -14,7 +14,7 @@ fn run_through(edit rig: Plant, setpoint: F64, actuator: fn(F64) -> F64) {
 
 test "it learns under manual control, and takes over without a jump" {
   truth = each(Kind.quick, :reversed, :two_lags, :inverse_response).model()
-  var rig = Plant(truth, settings_for(with_gain(truth, 4.0)))
+  var rig = Plant(truth, unit_settings(with_gain(truth, 4.0)))
   for manual in [0.0, 2.0, -1.0, 0.0] { run_through(edit rig, 0.0, _ => manual) }
 
   rig.run(0.0)
@@ -24,7 +24,7 @@ test "it learns under manual control, and takes over without a jump" {
 
 test "a rate limit that's reported doesn't spoil the fit" {
   truth = each(Kind.slow, :integrating, :two_lags).model()
-  var rig = Plant(truth, settings_for(with_gain(truth, 2.0))), position = 0.0
+  var rig = Plant(truth, unit_settings(with_gain(truth, 2.0))), position = 0.0
   for setpoint in [0.0, 1.0, 0.0, 0.0] {
     run_through(edit rig, setpoint, command => {
       position = command.clamp(position - 0.2, position + 0.2)
@@ -37,7 +37,7 @@ test "a rate limit that's reported doesn't spoil the fit" {
 
 test "an actuator that rounds its commands doesn't hide a change of load" {
   truth = Kind.slow.model()
-  var rig = Plant(truth, settings_for(truth))
+  var rig = Plant(truth, unit_settings(truth))
   for load in [0.0, 2.0, -3.0] {
     rig.process.load = load
     run_through(edit rig, 0.0, command => command.round_to(2))
@@ -47,7 +47,7 @@ test "an actuator that rounds its commands doesn't hide a change of load" {
 }
 
 test "it takes over without a jump from manual control that came before the first reading" {
-  var running = Regulator(settings_for(Kind.slow.model()), 0.0)
+  var running = Regulator(unit_settings(Kind.slow.model()), 0.0)
   running.override(10.0)
   for _ in 0..1000 { expect running.step(10.0, F64.nan()) fails }
   expect running.step(10.0, 10.0).command == 10.0
@@ -55,7 +55,7 @@ test "it takes over without a jump from manual control that came before the firs
 
 // Each event is an override, or with none, a missed sample.
 test "until the first reading, only the latest command matters" (kind: Kind, events: List<i8?>) {
-  settings = settings_for(kind.model())
+  settings = unit_settings(kind.model())
   var running = Regulator(settings, 3.0)
   for event in events {
     if event is some(command) {
@@ -73,7 +73,7 @@ test "until the first reading, only the latest command matters" (kind: Kind, eve
 
 // Changes the load at a steady setpoint, with an actuator that moves by at most `rate` in a sample.
 fn after_loads(truth: Model, rate: F64, loads: [F64]) -> Plant {
-  var rig = Plant(truth, settings_for(truth)), position = 0.0
+  var rig = Plant(truth, unit_settings(truth)), position = 0.0
   rig.cycle(3)
   for load in loads {
     rig.process.load = load
@@ -100,7 +100,7 @@ test "changes of load don't spoil any fit, whatever the rate limit" {
 
 test "an oven that was held too hot by hand falls back to its setpoint, with no undershoot" {
   truth = Model.lags(2.0, [30.0], 2)
-  var running = Regulator(scenario.settings_for(truth), 40.0), process = Process { truth }
+  var running = Regulator(oven_settings(truth), 40.0), process = Process { truth }
   for sample in 0..8000 {
     reading = 100.0 + process.reading()
     expect reading >= 99.5

@@ -1,8 +1,9 @@
 // Pausing the learning, and resuming it.
 import math { tau }
-import regulator { Model, Output, PlausibleStep, Range, Regulator, Settings }
+import regulator { Model, Output, Regulator, Settings }
 import ../helpers { Kind, Process }
-import ./plant { Plant, settings_for, settling }
+import ./plant { Plant, settling }
+import ./setups { oven_settings, unit_settings }
 
 // A process and its regulator, which start at rest with a command of 40 and a reading of 100.
 type Trial {
@@ -17,17 +18,7 @@ type Trial {
 }
 
 fn Trial.new(guess: Model, truth: Model, swing: F64 = 0.0) -> Trial {
-  settings = Settings {
-    guess,
-    time_constant: 10.0,
-    commands: Range(0.0, 100.0),
-    readings: Range(-50.0, 500.0),
-    plausible_step: PlausibleStep { after: 30, moves: Range(0.2, 5.0) },
-    min_variation: 2.0,
-    redesign_interval: 10,
-  }
-
-  Trial { process: Process { truth }, regulator: Regulator(settings, 40.0), swing }
+  Trial { process: Process { truth }, regulator: Regulator(oven_settings(guess), 40.0), swing }
 }
 
 // Stops just before the step of sample `end`.
@@ -124,7 +115,7 @@ test "after a pause, learning waits for one window, even if a move is asked for"
 // A window is 26 samples here, and a gap of up to 2 is too short to start a wait of its own.
 test "missed samples count as part of a pause, and of the window after it" {
   truth = Kind.slow.model()
-  var rig = Plant(truth, settings_for(truth))
+  var rig = Plant(truth, unit_settings(truth))
   rig.run(0.0)
   rig.run(1.0, 3)
 
@@ -153,7 +144,7 @@ test "a load that's only on in a pause leaves the chosen response as it was" (
   height: i8,
 ) {
   truth = kind.model()
-  var rig = Plant(truth, settings_for(truth))
+  var rig = Plant(truth, unit_settings(truth))
   rig.cycle(1)
   rig.regulator.pause_learning()
   for sample in 0..length {
@@ -173,7 +164,7 @@ test "a paused regulator gives the commands of one that never redesigns" (
   kind: Kind,
   calls: List<Call>,
 ) {
-  settings = settings_for(kind.model())
+  settings = unit_settings(kind.model())
   var paused = Regulator(settings, 0.0)
   var fixed = Regulator(Settings { ..settings, redesign_interval: 1_000_000 }, 0.0)
   paused.pause_learning()

@@ -1,8 +1,6 @@
 import random
-import regulator { Model, Output, PlausibleStep, Range, Regulator, Settings }
+import regulator { Model, Output, Regulator, Settings }
 import ../helpers { Process, chosen_response }
-
-const time_constant = 8.0
 
 // Long enough for any response to finish.
 pub const settling = 120
@@ -11,24 +9,11 @@ pub fn with_gain(model: Model, factor: F64) -> Model {
   Model { ..model, command_weights: model.command_weights.map(weight => weight * factor) }
 }
 
-pub fn settings_for(guess: Model) -> Settings {
-  moved = guess.step_response(30)
-  moves = Range(min(moved / 10.0, moved * 10.0), max(moved / 10.0, moved * 10.0))
-  Settings {
-    guess,
-    time_constant,
-    commands: Range(-20.0, 20.0),
-    readings: Range(-1000.0, 1000.0),
-    plausible_step: PlausibleStep { after: 30, moves },
-    min_variation: 0.1,
-    redesign_interval: 5,
-  }
-}
-
 // A simulated process, its sensor and its regulator.
 pub data Plant {
   process: Process,
   regulator: Regulator,
+  time_constant: F64,
   // The standard deviation of the sensor's noise.
   noise: F64 = 0.0,
   // The chance that a reading is lost.
@@ -39,7 +24,11 @@ pub data Plant {
 }
 
 pub fn Plant.new(truth: Model, settings: Settings) -> Plant {
-  Plant { process: Process { truth }, regulator: Regulator(settings, 0.0) }
+  Plant {
+    process: Process { truth },
+    regulator: Regulator(settings, 0.0),
+    time_constant: settings.time_constant,
+  }
 }
 
 pub fn Plant.run(edit self, setpoint: F64, samples: Size = settling) {
@@ -67,7 +56,7 @@ pub fn Plant.cycle(edit self, times: Size) {
 // Runs one more cycle, and returns how far its rise strayed from the chosen response.
 pub fn Plant.departure(edit self) -> F64 {
   @run(1.0)
-  chosen = chosen_response(@process.truth, time_constant, settling)
+  chosen = chosen_response(@process.truth, @time_constant, settling)
   var worst = 0.0
   for index, reading in @process.readings.last_items(settling) {
     worst = max(worst, (reading - chosen[index]).abs())

@@ -3,11 +3,12 @@ import random
 import regulator { BadCommand, Model, PlausibleStep, Range, Regulator, Settings }
 import ../helpers { Process }
 import ./plant { with_gain }
-import ./scenario { Actuator, Loss, Scenario, settings_for }
+import ./scenario { Actuator, Loss, Scenario }
+import ./setups { oven_settings }
 
 fn slow_oven() -> Settings {
   Settings {
-    ..settings_for(Model.lags(2.0, [300.0], 2), 100.0),
+    ..oven_settings(Model.lags(2.0, [300.0], 2), 100.0),
     plausible_step: PlausibleStep { after: 300, moves: Range(0.2, 5.0) },
   }
 }
@@ -16,7 +17,7 @@ test "the reading ripples around the setpoint, and the model learns from what wa
   (settings, actuator, ripple) = each(
     (slow_oven(), Actuator.staged(100.0), 1.5),
     (slow_oven(), Actuator.staged(25.0), 0.5),
-    (settings_for(Model.lags(2.0, [30.0, 5.0])), Actuator.pulsed(10), 4.0),
+    (oven_settings(Model.lags(2.0, [30.0, 5.0])), Actuator.pulsed(10), 4.0),
   )
 
   gain = each(2.0, 3.0)
@@ -38,7 +39,7 @@ test "any such actuator holds any setpoint that it can on average" {
   // That takes a command of 5 to 95 on average.
   level = 30.0 + 180.0 * rng.float()
   settings = Settings {
-    ..settings_for(guess, time_constant),
+    ..oven_settings(guess, time_constant),
     plausible_step: PlausibleStep { after: 30, moves: Range(0.1, 5.0) },
     redesign_interval: 100,
   }
@@ -74,7 +75,7 @@ fn heat(
 
 test "it doesn't wind up in a large move, at a setpoint that's out of reach or under manual control" {
   truth = Model.lags(2.0, [60.0], 2)
-  var running = Regulator(settings_for(truth), 40.0), process = Process { truth }
+  var running = Regulator(oven_settings(truth), 40.0), process = Process { truth }
   expect heat(edit running, edit process, 150.0).all(rise => rise < 50.5)
 
   (setpoint, manual) = each((400.0, none), (150.0, 88.0))

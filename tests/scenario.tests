@@ -1,19 +1,7 @@
 // Long runs of an oven, which starts at rest with a command of 40 and a reading of 100.
 import random
-import regulator { Model, PlausibleStep, Range, Regulator, Settings }
+import regulator { Model, Regulator, Settings }
 import ../helpers { Process }
-
-pub fn settings_for(guess: Model, time_constant: F64 = 10.0) -> Settings {
-  Settings {
-    guess,
-    time_constant,
-    commands: Range(0.0, 100.0),
-    readings: Range(-50.0, 500.0),
-    plausible_step: PlausibleStep { after: 30, moves: Range(0.2, 5.0) },
-    min_variation: 2.0,
-    redesign_interval: 10,
-  }
-}
 
 // The process turns into another, by equal steps over this many samples.
 pub data Change { into: Model, at: Int = 2000, over: Int = 1 }
