@@ -10,8 +10,12 @@ fn settings_with(guess: Model = oven(), delays: DelayRange? = DelayRange(2, 20))
   Settings { ..oven_settings(guess), delays }
 }
 
+fn oven_trial(settings: Settings = settings_with()) -> Trial {
+  Trial { ..Trial(settings), hold: 200 }
+}
+
 test "a move counts once it has come through the model's delay" {
-  var trial = Trial(settings_with())
+  var trial = oven_trial()
   trial.run_to(212)
   expect trial.outputs[..=210].all(output => output.learning == :frozen)
   expect trial.outputs[211].learning == :learned
@@ -19,7 +23,7 @@ test "a move counts once it has come through the model's delay" {
 
 test "the window that's waited after a pause counts the longest delay" {
   (settings, learned_at) = each((settings_with(), 242), (settings_with(delays: none), 232))
-  var trial = Trial(settings)
+  var trial = oven_trial(settings)
   trial.run_to(100)
   trial.regulator.pause_learning()
   trial.run_to(190)
@@ -30,7 +34,7 @@ test "the window that's waited after a pause counts the longest delay" {
 }
 
 test "the default memory is two windows that count the longest delay" {
-  var trial = Trial(settings_with()), twin = Trial(Settings { ..settings_with(), memory: 104.0 })
+  var trial = oven_trial(), twin = oven_trial(Settings { ..settings_with(), memory: 104.0 })
   trial.process.truth = oven(gain: 3.0)
   twin.process.truth = oven(gain: 3.0)
   trial.run_to(600)
@@ -68,13 +72,13 @@ fn Trial.delays(self) -> (Size, Size) {
 
 test "the response comes back after the oven's delay changes" {
   (delay, limit) = each((4, 0.80), (14, 1.35), (20, 1.68))
-  var trial = Trial(settings_with())
+  var trial = oven_trial()
   trial.run_with_change(oven(delay))
   expect trial.error() < limit and trial.delays() == (delay, delay)
 }
 
 test "a wrong delay and a wrong gain are learned together" {
-  var trial = Trial(settings_with())
+  var trial = oven_trial()
   trial.process.truth = oven(16, gain: 4.0)
   trial.run_to(3000)
   expect trial.error() < 1.46 and trial.regulator.model().delay == 16
@@ -84,13 +88,13 @@ test "a wrong delay and a wrong gain are learned together" {
 test "a change of delay is followed with two lags, and with an integrator" {
   (guess, delay, limit) =
     each((Model.lags(2.0, [30.0, 8.0], 4), 12, 1.79), (Model.integrator(0.05, 10), 16, 1.46))
-  var trial = Trial(settings_with(guess))
+  var trial = oven_trial(settings_with(guess))
   trial.run_with_change(Model { ..guess, delay })
   expect trial.error() < limit
 }
 
 test "noise doesn't spoil the response of a good guess" {
-  var trial = Trial(settings_with())
+  var trial = oven_trial()
   trial.noise = 0.05
   trial.rng = random.new(each(0..20))
   trial.run_to(3000)
@@ -98,14 +102,14 @@ test "noise doesn't spoil the response of a good guess" {
 }
 
 test "a new delay isn't learned at a steady setpoint" {
-  var trial = Trial(settings_with())
+  var trial = oven_trial()
   trial.rise = 0.0
   trial.run_with_change(oven(14))
   expect trial.outputs.all(output => output.learning == :frozen and output.model == oven())
 }
 
 test "nor is it learned in a pause" {
-  var trial = Trial(settings_with())
+  var trial = oven_trial()
   trial.run_to(400)
   trial.regulator.pause_learning()
   trial.run_with_change(oven(14))
@@ -113,8 +117,8 @@ test "nor is it learned in a pause" {
 }
 
 test "a new delay reaches the commands only by a redesign" {
-  var trial = Trial(Settings { ..settings_with(), redesign_interval: 1_000_000 })
-  var twin = Trial(Settings { ..settings_with(delays: none), redesign_interval: 1_000_000 })
+  var trial = oven_trial(Settings { ..settings_with(), redesign_interval: 1_000_000 })
+  var twin = oven_trial(Settings { ..settings_with(delays: none), redesign_interval: 1_000_000 })
   trial.run_with_change(oven(4))
   twin.run_with_change(oven(4))
   expect trial.delays() == (4, 10)
@@ -124,8 +128,8 @@ test "a new delay reaches the commands only by a redesign" {
 }
 
 test "a range of just the guess's delay changes no output" {
-  var trial = Trial(settings_with(delays: DelayRange(10, 10)))
-  var twin = Trial(settings_with(delays: none))
+  var trial = oven_trial(settings_with(delays: DelayRange(10, 10)))
+  var twin = oven_trial(settings_with(delays: none))
   changed = oven(each(4, 14, 20))
   trial.run_with_change(changed)
   twin.run_with_change(changed)
@@ -134,7 +138,7 @@ test "a range of just the guess's delay changes no output" {
 
 test "any delay of the range is found, even at the ends of the widest one" {
   (from, to) = each((10, 0), (10, 100), (100, 0), (90, 45))
-  var trial = Trial(settings_with(oven(from), DelayRange(0, 100)))
+  var trial = oven_trial(settings_with(oven(from), DelayRange(0, 100)))
   trial.noise = each(0.0, 0.05)
   trial.run_with_change(oven(to))
 
@@ -146,7 +150,7 @@ test "any delay of the range is found, even at the ends of the widest one" {
 
 test "a delay just outside the range gets the nearest end, and none gets out of the range" {
   (delay, nearest) = each((7, 8), (13, 12), (0, none), (40, none))
-  var trial = Trial(settings_with(delays: DelayRange(8, 12)))
+  var trial = oven_trial(settings_with(delays: DelayRange(8, 12)))
   trial.run_with_change(oven(delay))
   expect trial.outputs.all(output => 8 <= output.model.delay <= 12)
   if nearest is some(end) { expect trial.delays() == (end, end) }
@@ -155,7 +159,7 @@ test "a delay just outside the range gets the nearest end, and none gets out of 
 test "if a new delay's redesign is rejected, the model keeps it and the controller keeps its own" {
   // The sensitivity grows with the delay.
   limit = Regulator(settings_with(), 40.0).controller().sensitivity + 0.01
-  var trial = Trial(Settings { ..settings_with(), max_sensitivity: limit })
+  var trial = oven_trial(Settings { ..settings_with(), max_sensitivity: limit })
   trial.process.truth = oven(13)
   trial.run_to(3000)
   expect trial.regulator.rejection() is some(:fragile(_))
@@ -165,14 +169,14 @@ test "if a new delay's redesign is rejected, the model keeps it and the controll
 
 test "a move counts once it has come through a delay that was learned" {
   delay = each(4, 20)
-  var trial = Trial(settings_with())
+  var trial = oven_trial()
   trial.run_with_change(oven(delay))
   expect trial.outputs[2800..=2800 + delay].all(output => output.learning == :frozen)
   expect trial.outputs[2801 + delay].learning == :learned
 }
 
 test "a delay that jumps by more than a time constant is found in slight noise" {
-  var trial = Trial(settings_with(Model.lags(2.0, [7.0]), DelayRange(0, 15)))
+  var trial = oven_trial(settings_with(Model.lags(2.0, [7.0]), DelayRange(0, 15)))
   trial.noise = 0.03
   trial.rng = random.new(each(0..10))
   trial.run_to(900)
@@ -182,7 +186,7 @@ test "a delay that jumps by more than a time constant is found in slight noise" 
 }
 
 test "a new delay is found even in noise that keeps the commands varying" {
-  var trial = Trial(settings_with())
+  var trial = oven_trial()
   trial.noise = 0.5
   trial.rng = random.new(each(0..10))
   delay = each(6, 18)

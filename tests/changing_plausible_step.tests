@@ -17,8 +17,7 @@ fn settings_with(plausible_step: PlausibleStep) -> Settings {
 
 // Stops just before the step of sample `end`. The guess has a gain of 2.
 fn trial_at(end: Size, gain: F64 = 6.0, start: PlausibleStep = narrow) -> Trial {
-  var trial = Trial(settings_with(start))
-  trial.process.truth = oven(gain)
+  var trial = Trial { ..Trial(settings_with(start), oven(gain)), hold: 200 }
   trial.run_to(end)
   trial
 }
@@ -152,8 +151,8 @@ test "the new try outlasts a step that fails" {
   var trial = trial_at(390)
   trial.regulator.set_plausible_step(wide)
   expect trial.regulator.step(110.0, F64.nan()) fails :bad_reading(_)
-  trial.process.apply(trial.regulator.command() - 40.0)
-  expect trial.regulator.step(110.0, 100.0 + trial.process.reading()).redesign == :accepted
+  trial.actuate()
+  expect trial.step(110.0).redesign == :accepted
 }
 
 test "of several calls, the last one that succeeded counts" {
@@ -207,9 +206,8 @@ test "the new try waits for the end of a pause" {
 
 test "a model that another check rejects is still rejected under a wider step" {
   guess = Regulator(settings_with(narrow), 40.0).controller()
-  var trial =
-    Trial(Settings { ..settings_with(narrow), max_sensitivity: guess.sensitivity * 1.001 })
-  trial.process.truth = Model.lags(6.0, [300.0], 2)
+  settings = Settings { ..settings_with(narrow), max_sensitivity: guess.sensitivity * 1.001 }
+  var trial = Trial { ..Trial(settings, Model.lags(6.0, [300.0], 2)), hold: 200 }
   trial.run_to(390)
   trial.regulator.set_plausible_step(wide)
   trial.run_to(391)
@@ -262,14 +260,11 @@ test "through any calls, redesigns come when they're owed and go by the step in 
   var setpoint = 110.0
   for action in actions {
     match action {
-      :run(samples) => for _ in 0..samples {
-        expected.check(trial.regulator.step(setpoint, 100.0 + trial.process.reading()))
-        trial.process.apply(trial.regulator.command() - 40.0)
-      }
+      :run(samples) => for _ in 0..samples { expected.check(trial.step(setpoint)) }
       :move => setpoint = 210.0 - setpoint
       :miss => {
         expect trial.regulator.step(setpoint, F64.nan()) fails :bad_reading(_)
-        trial.process.apply(trial.regulator.command() - 40.0)
+        trial.actuate()
         expected.wait -= 1
       }
       :set(low, high) => {

@@ -1,53 +1,31 @@
 // Pausing the learning, and resuming it.
 import math { tau }
-import regulator { Model, Output, Regulator, Settings }
-import ../helpers { Kind, Process }
+import regulator { Model, Regulator, Settings }
+import ../helpers { Kind }
 import ./plant { Plant, settling }
 import ./setups { oven_settings, unit_settings }
-
-// A process and its regulator, which start at rest with a command of 40 and a reading of 100.
-type Trial {
-  process: Process,
-  regulator: Regulator,
-  setpoint: F64 = 100.0,
-  // The height of a load that cycles every 20 samples.
-  swing: F64 = 0.0,
-  // These have an entry for each sample so far.
-  readings: List<F64> = [],
-  outputs: List<Output> = [],
-}
-
-fn Trial.new(guess: Model, truth: Model, swing: F64 = 0.0) -> Trial {
-  Trial { process: Process { truth }, regulator: Regulator(oven_settings(guess), 40.0), swing }
-}
-
-// Stops just before the step of sample `end`.
-fn Trial.run_to(edit self, end: Size) {
-  for sample in @outputs.size..end {
-    reading = 100.0 + @process.reading()
-    output = @regulator.step(@setpoint, reading)
-    load = @swing * (tau * F64(sample) / 20.0).sin()
-    @process.apply(output.command - 40.0 + load)
-    @readings.push(reading)
-    @outputs.push(output)
-  }
-}
+import ./trial { Trial }
 
 // Its window is 35 samples.
 fn oven(gain: F64 = 2.0) -> Model { Model.lags(gain, [30.0], 3) }
 
+// The setpoint stays at `level` until a test moves it.
+fn steady_trial(guess: Model, truth: Model, swing: F64 = 0.0) -> Trial {
+  Trial { ..Trial(oven_settings(guess), truth), rise: 0.0, swing }
+}
+
 // The oven is twice as strong as the guess, and is 7 samples into a move that it's learning from.
 fn learning_trial() -> Trial {
-  var trial = Trial(oven(), oven(gain: 4.0))
+  var trial = steady_trial(oven(), oven(gain: 4.0))
   trial.run_to(200)
-  trial.setpoint = 110.0
+  trial.level = 110.0
   trial.run_to(207)
   trial
 }
 
 test "a load that cycles doesn't spoil a good controller while learning is paused" {
   truth = Model.lags(2.0, [30.0, 8.0], 2)
-  var trial = Trial(truth, truth, swing: 15.0)
+  var trial = steady_trial(truth, truth, swing: 15.0)
   trial.regulator.pause_learning()
   trial.run_to(3000)
 
@@ -58,17 +36,17 @@ test "a load that cycles doesn't spoil a good controller while learning is pause
 }
 
 test "a paused regulator goes on controlling, and learns from a move once it's resumed" {
-  var trial = Trial(oven(), oven(gain: 4.0))
+  var trial = steady_trial(oven(), oven(gain: 4.0))
   trial.run_to(100)
   trial.regulator.pause_learning()
   trial.run_to(200)
-  trial.setpoint = 110.0
+  trial.level = 110.0
   trial.run_to(400)
   expect trial.readings[399].is_near(110.0, 0.01) and trial.outputs[399].model == oven()
 
   trial.regulator.resume_learning()
   trial.run_to(500)
-  trial.setpoint = 100.0
+  trial.level = 100.0
   trial.run_to(700)
   expect trial.outputs.find_where(output => output.learning == :learned) == 504
   expect trial.outputs[504].redesign == :accepted
@@ -102,11 +80,11 @@ test "a pause with no step in it changes nothing, and nor does resuming while no
 }
 
 test "after a pause, learning waits for one window, even if a move is asked for" {
-  var trial = Trial(oven(), oven(), swing: 15.0)
+  var trial = steady_trial(oven(), oven(), swing: 15.0)
   trial.regulator.pause_learning()
   trial.run_to(1000)
   trial.regulator.resume_learning()
-  trial.setpoint = each(100.0, 110.0)
+  trial.level = each(100.0, 110.0)
   trial.run_to(1036)
   expect trial.outputs[1000..1035].all(output => output.learning == :waiting)
   expect trial.outputs[1035].learning == :learned
