@@ -95,7 +95,7 @@ test "a change of delay is followed with two lags, and with an integrator" {
 
 test "noise doesn't spoil the response of a good guess" {
   var trial = oven_trial()
-  trial.noise = 0.05
+  trial.noise = :normal(0.05)
   trial.rng = random.new(each(0..20))
   trial.run_to(3000)
   expect trial.error() < 1.13 and trial.readings.all(reading => 99.5 <= reading <= 110.5)
@@ -139,7 +139,7 @@ test "a range of just the guess's delay changes no output" {
 test "any delay of the range is found, even at the ends of the widest one" {
   (from, to) = each((10, 0), (10, 100), (100, 0), (90, 45))
   var trial = oven_trial(settings_with(oven(from), DelayRange(0, 100)))
-  trial.noise = each(0.0, 0.05)
+  trial.noise = :normal(each(0.0, 0.05))
   trial.run_with_change(oven(to))
 
   // A step of 10 leaves an error of 105 in all, plus 10 for each sample of delay, every 200
@@ -177,7 +177,7 @@ test "a move counts once it has come through a delay that was learned" {
 
 test "a delay that jumps by more than a time constant is found in slight noise" {
   var trial = oven_trial(settings_with(Model.lags(2.0, [7.0]), DelayRange(0, 15)))
-  trial.noise = 0.03
+  trial.noise = :normal(0.03)
   trial.rng = random.new(each(0..10))
   trial.run_to(900)
   trial.process.truth.delay = 13
@@ -187,7 +187,7 @@ test "a delay that jumps by more than a time constant is found in slight noise" 
 
 test "a new delay is found even in noise that keeps the commands varying" {
   var trial = oven_trial()
-  trial.noise = 0.5
+  trial.noise = :normal(0.5)
   trial.rng = random.new(each(0..10))
   delay = each(6, 18)
   trial.run_with_change(oven(delay))

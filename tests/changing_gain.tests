@@ -1,8 +1,9 @@
 // A process whose gain changes from the guess's 2.
 import random
 import regulator { DelayRange, Model, PlausibleStep, Range, Settings }
-import ./scenario { Change, Scenario }
+import ./measures { departure_from, stray, unsettled_by }
 import ./setups { oven_settings }
+import ./trial { Change, Trial }
 
 data Oven {
   lags: List<F64>,
@@ -15,14 +16,14 @@ data Oven {
 
 fn Oven.changed(self) -> Model { Model.lags(@new_gain, @lags, @delay) }
 
-fn Oven.scenario(self, at: Int = 2000, over: Int = 1) -> Scenario {
+fn Oven.trial(self, at: Int = 2000, over: Int = 1) -> Trial {
   settings = Settings {
     ..oven_settings(Model.lags(2.0, @lags, @delay), @time_constant),
     delays: @delays,
     plausible_step: PlausibleStep { after: 30, moves: @moves },
   }
 
-  Scenario { settings, change: Change { into: @changed(), at, over } }
+  Trial { ..Trial(settings), change: Change { into: @changed(), at, over } }
 }
 
 const up_to_8 = DelayRange(0, 8)
@@ -41,14 +42,15 @@ test "after a modest change, the reading stays near the setpoints and the respon
     Oven { lags: [3.0], delay: 5, time_constant: 25.0, new_gain: 4.5 },
   )
 
-  run = oven.scenario().run()
-  expect run.stray() <= 5.0
-  expect run.unsettled_by() <= 0.1 and run.departure_from(oven.changed()) <= 0.5
+  trial = oven.trial().after(8000)
+  expect stray(trial) <= 5.0
+  expect unsettled_by(trial) <= 0.1 and departure_from(oven.changed(), trial) <= 0.5
 }
 
 test "slight noise doesn't bring a burst on" {
   oven = Oven { lags: [2.0], time_constant: 25.0, new_gain: 4.0 }
-  expect Scenario { ..oven.scenario(), noise: 0.05, seed: each(0..10) }.run().stray() <= 5.0
+  trial = Trial { ..oven.trial(), noise: :uniform(0.05), rng: random.new(each(0..10)) }
+  expect stray(trial.after(8000)) <= 5.0
 }
 
 const lag_choices: List<List<F64>> = [[3.0], [30.0], [5.0, 5.0], [30.0, 5.0], [30.0, 10.0]]
@@ -63,7 +65,7 @@ test "no oven in a grid strays much further than it does when paused" {
     new_gain: each(1.2, 1.5, 3.0, 4.0),
   }
 
-  expect Scenario { ..oven.scenario(), samples: 4400 }.run().extra_stray() <= 5.0
+  expect stray(oven.trial().after(4400)) - stray(oven.trial().paused().after(4400)) <= 5.0
 }
 
 // Has one to three lags of 2 to 40, and a new gain that's plausible, and large enough moves of the
@@ -90,26 +92,26 @@ test "any change of gain that a fixed controller rides out is followed, and with
   oven = random_oven(edit rng)
 
   // It comes at any time, in a move, or bit by bit.
-  scenario = match rng.below(3) {
-    0 => oven.scenario(at: 1600 + rng.below(800))
-    1 => oven.scenario(at: 2000 + rng.below(60))
-    else => oven.scenario(at: 1200 + rng.below(800), over: 1 + rng.below(600))
+  start = match rng.below(3) {
+    0 => oven.trial(at: 1600 + rng.below(800))
+    1 => oven.trial(at: 2000 + rng.below(60))
+    else => oven.trial(at: 1200 + rng.below(800), over: 1 + rng.below(600))
   }
 
-  fixed = Scenario { ..scenario, is_paused: true }.run()
-  if fixed.unsettled_by() > 0.1 { return }
+  fixed = start.paused().after(8000)
+  if unsettled_by(fixed) > 0.1 { return }
 
-  run = scenario.run()
-  expect run.stray() <= fixed.stray() + 5.0
-  expect run.unsettled_by() <= 0.1 and run.departure_from(oven.changed()) <= 0.5
+  trial = start.after(8000)
+  expect stray(trial) <= stray(fixed) + 5.0
+  expect unsettled_by(trial) <= 0.1 and departure_from(oven.changed(), trial) <= 0.5
 }
 
 test "after a drop in gain, the controller keeps the real delay and the response comes back" {
   oven = Oven { lags: [5.0, 5.0], delays: up_to_8, moves: Range(1.0, 2.5), new_gain: 1.2 }
-  run = oven.scenario().run()
-  expect run.stray() <= 5.0
-  expect run.unsettled_by() <= 0.1 and run.departure_from(oven.changed()) <= 0.5
-  expect run.regulator.controller().model.delay == 0
+  trial = oven.trial().after(8000)
+  expect stray(trial) <= 5.0
+  expect unsettled_by(trial) <= 0.1 and departure_from(oven.changed(), trial) <= 0.5
+  expect trial.regulator.controller().model.delay == 0
 }
 
 test "no change of gain between two moves leaves the controller with another delay" {
@@ -117,15 +119,15 @@ test "no change of gain between two moves leaves the controller with another del
   var rng = random.new(each(0..100))
   drawn = random_oven(edit rng)
   oven = Oven { ..drawn, delays: DelayRange(0, drawn.delay + 8) }
-  run = Scenario { ..oven.scenario(), samples: 4400 }.run()
-  expect run.regulator.controller().model.delay == oven.delay
+  trial = oven.trial().after(4400)
+  expect trial.regulator.controller().model.delay == oven.delay
 }
 
 test "a new gain is found in the first move after the change, and so is a new delay" {
   oven = Oven { lags: each(lag_choices), delay: 4, delays: up_to_8, new_gain: 2.0 }
   into = Model.lags(each(1.2, 2.0, 3.0), oven.lags, each(1, 4, 7))
-  run = Scenario { ..oven.scenario(), change: Change { into }, samples: 2400 }.run()
-  found = run.regulator.controller().model
+  trial = Trial { ..oven.trial(), change: Change { into } }.after(2400)
+  found = trial.regulator.controller().model
   expect found.delay == into.delay
   expect found.step_response(1000).is_near(into.step_response(1000), 0.05)
 }

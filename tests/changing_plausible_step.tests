@@ -152,7 +152,7 @@ test "the new try outlasts a step that fails" {
   trial.regulator.set_plausible_step(wide)
   expect trial.regulator.step(110.0, F64.nan()) fails :bad_reading(_)
   trial.actuate()
-  expect trial.step(110.0).redesign == :accepted
+  expect trial.step(110.0)?.redesign is some(:accepted)
 }
 
 test "of several calls, the last one that succeeded counts" {
@@ -260,7 +260,9 @@ test "through any calls, redesigns come when they're owed and go by the step in 
   var setpoint = 110.0
   for action in actions {
     match action {
-      :run(samples) => for _ in 0..samples { expected.check(trial.step(setpoint)) }
+      :run(samples) => for _ in 0..samples {
+        expected.check(trial.step(setpoint) else panic("no reading is lost"))
+      }
       :move => setpoint = 210.0 - setpoint
       :miss => {
         expect trial.regulator.step(setpoint, F64.nan()) fails :bad_reading(_)

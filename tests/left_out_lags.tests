@@ -1,13 +1,14 @@
 // A guess of one lag, for a process that also has smaller ones.
 import random
 import regulator { DelayRange, Model, Settings }
-import ./scenario { Scenario }
+import ./measures { unsettled_by }
 import ./setups { oven_settings }
+import ./trial { Trial }
 
 test "an oven settles when its lag of 8 is counted as delay" {
   delays = each(DelayRange(0, 12), DelayRange(8, 12), none)
   settings = Settings { ..oven_settings(Model.lags(2.0, [30.0], 10)), delays }
-  expect Scenario { settings, truth: Model.lags(2.0, [30.0, 8.0], 2) }.run().unsettled_by() <= 0.1
+  expect unsettled_by(Trial(settings, Model.lags(2.0, [30.0, 8.0], 2)).after(8000)) <= 0.1
 }
 
 test "any oven settles if its guess and its range of delays follow README.md's rule" {
@@ -34,5 +35,5 @@ test "any oven settles if its guess and its range of delays follow README.md's r
   }
 
   truth = Model.lags(each(1.5, 2.0, 3.0), [lag] + small_lags, bare)
-  expect Scenario { settings, truth }.run().unsettled_by() <= 0.1
+  expect unsettled_by(Trial(settings, truth).after(8000)) <= 0.1
 }

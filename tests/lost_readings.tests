@@ -2,20 +2,22 @@
 import random
 import regulator { DelayRange, Model, PlausibleStep, Range, Settings }
 import ../helpers { are_near }
-import ./scenario { Change, Loss, Scenario }
+import ./devices { Loss }
+import ./measures { controller_gain, stray, unsettled_by }
 import ./setups { oven_settings }
+import ./trial { Change, Trial }
 
 test "losing every other reading doesn't spoil a perfect guess of three lags" {
   settings = oven_settings(Model.lags(2.0, [30.0, 10.0, 5.0], 2))
-  run = Scenario { settings, loss: Loss.last_of(1, 2) }.run()
-  expect run.stray() <= 1.0 and run.unsettled_by() <= 0.1
+  trial = Trial { ..Trial(settings), loss: Loss.last_of(1, 2) }.after(8000)
+  expect stray(trial) <= 1.0 and unsettled_by(trial) <= 0.1
 }
 
 test "a change of gain is still followed when one reading in ten is lost" {
   settings = oven_settings(Model.lags(2.0, [30.0, 10.0], 2))
   change = Change { into: Model.lags(3.0, [30.0, 10.0], 2) }
-  run = Scenario { settings, change, loss: Loss.last_of(1, 10) }.run()
-  expect run.unsettled_by() <= 0.1 and run.controller_gain().is_near(3.0, 0.15)
+  trial = Trial { ..Trial(settings), change, loss: Loss.last_of(1, 10) }.after(8000)
+  expect unsettled_by(trial) <= 0.1 and controller_gain(trial).is_near(3.0, 0.15)
 }
 
 fn random_settings(edit rng: random.Rng) -> Settings {
@@ -46,31 +48,22 @@ test "no loss of readings keeps a right guess from settling" {
     :by_chance(0.8),
   )
 
-  expect Scenario { settings, loss, samples: 3200 }.run().unsettled_by() <= 0.1
+  expect unsettled_by(Trial { ..Trial(settings), loss }.after(3200)) <= 0.1
 }
 
 test "nor does a sensor that's far slower than the chosen response" {
   var rng = random.new(each(0..20))
-  scenario = Scenario {
-    settings: random_settings(edit rng),
-    loss: Loss.last_of(199, 200),
-    hold: 3000,
-    samples: 12_000,
-  }
-
-  expect scenario.run().unsettled_by() <= 0.1
+  trial = Trial { ..Trial(random_settings(edit rng)), loss: Loss.last_of(199, 200), hold: 3000 }
+  expect unsettled_by(trial.after(12_000)) <= 0.1
 }
+
+fn has_learned(trial: Trial) -> Bool { trial.outputs.any(output => output.learning == :learned) }
 
 test "the gaps that are learned across don't move a right guess" {
   guess = Model.lags(2.0, [30.0, 10.0, 5.0], 2)
-  run = Scenario {
-    settings: oven_settings(guess),
-    loss: Loss.last_of(each(1, 2), 10),
-    samples: 2000,
-  }.run()
-
-  expect not run.learned_at.is_empty()
-  expect are_near(run.regulator.model().command_weights, guess.command_weights, 1e-9)
+  trial = Trial { ..Trial(oven_settings(guess)), loss: Loss.last_of(each(1, 2), 10) }.after(2000)
+  expect has_learned(trial)
+  expect are_near(trial.regulator.model().command_weights, guess.command_weights, 1e-9)
 }
 
 test "nothing is learned while more than three in ten of the readings are lost" {
@@ -81,12 +74,12 @@ test "nothing is learned while more than three in ten of the readings are lost" 
     (Loss.last_of(2, 3), false),
   )
   settings = oven_settings(Model.lags(2.0, [30.0, 10.0, 5.0], 2))
-  run = Scenario { settings, loss, samples: 2000 }.run()
-  expect run.learned_at.is_empty() != learns
+  trial = Trial { ..Trial(settings), loss }.after(2000)
+  expect has_learned(trial) == learns
 }
 
 test "nor do they over a long run, for a response that's far quicker than the process" {
   settings = oven_settings(Model.lags(2.0, [30.0, 20.0, 10.0], each(0, 2)), each(4.0, 5.0, 6.0))
-  run = Scenario { settings, loss: Loss.last_of(1, each(3, 4, 5, 10)), samples: 16_000 }.run()
-  expect run.unsettled_by() <= 0.1
+  trial = Trial { ..Trial(settings), loss: Loss.last_of(1, each(3, 4, 5, 10)) }.after(16_000)
+  expect unsettled_by(trial) <= 0.1
 }

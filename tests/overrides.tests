@@ -1,7 +1,8 @@
 import regulator { Model, Regulator }
-import ../helpers { Kind, Process }
+import ../helpers { Kind }
 import ./plant { Plant, settling, with_gain }
 import ./setups { oven_settings, unit_settings }
+import ./trial { Trial }
 
 // Runs with something between the regulator and the process, which may change each command.
 fn run_through(edit rig: Plant, setpoint: F64, actuator: fn(F64) -> F64) {
@@ -99,16 +100,13 @@ test "changes of load don't spoil any fit, whatever the rate limit" {
 }
 
 test "an oven that was held too hot by hand falls back to its setpoint, with no undershoot" {
-  truth = Model.lags(2.0, [30.0], 2)
-  var running = Regulator(oven_settings(truth), 40.0), process = Process { truth }
-  for sample in 0..8000 {
-    reading = 100.0 + process.reading()
-    expect reading >= 99.5
-    if sample == 900 { expect reading.is_near(140.0, 0.01) }
-    if sample >= 1000 { expect reading.is_near(100.0, 0.1) }
-
-    _ = running.step(100.0, reading)
-    if 400 <= sample < 900 { running.override(60.0) }
-    process.apply(running.command() - 40.0)
-  }
+  var trial = Trial { ..Trial(oven_settings(Model.lags(2.0, [30.0], 2))), rise: 0.0 }
+  trial.run_to(400)
+  trial.override = :manual(60.0)
+  trial.run_to(900)
+  trial.override = none
+  trial.run_to(8000)
+  expect trial.readings.all(reading => reading >= 99.5)
+  expect trial.readings[900].is_near(140.0, 0.01)
+  expect trial.readings[1000..].all(reading => reading.is_near(100.0, 0.1))
 }

@@ -1,10 +1,11 @@
 // Actuators that only follow the command on average, and whose caller reports what they really got.
 import random
 import regulator { BadCommand, Model, PlausibleStep, Range, Regulator, Settings }
-import ../helpers { Process }
+import ./devices { Actuator, Loss, Override }
+import ./measures { controller_gain, mean_reading }
 import ./plant { with_gain }
-import ./scenario { Actuator, Loss, Scenario }
 import ./setups { oven_settings }
+import ./trial { Trial }
 
 fn slow_oven() -> Settings {
   Settings {
@@ -22,9 +23,10 @@ test "the reading ripples around the setpoint, and the model learns from what wa
 
   gain = each(2.0, 3.0)
   truth = with_gain(settings.guess, gain / 2.0)
-  run = Scenario { settings, truth, actuator, rise: 0.0, samples: 20_000 }.run()
-  expect run.mean().is_near(100.0, 0.2) and run.controller_gain().is_near(gain, 0.05 * gain)
-  expect run.readings[10_000..].all(reading => reading.is_near(100.0, ripple))
+  trial = Trial { ..Trial(settings, truth), actuator, rise: 0.0 }.after(20_000)
+  expect mean_reading(trial).is_near(100.0, 0.2)
+    and controller_gain(trial).is_near(gain, 0.05 * gain)
+  expect trial.readings[10_000..].all(reading => reading.is_near(100.0, ripple))
 }
 
 test "any such actuator holds any setpoint that it can on average" {
@@ -44,43 +46,28 @@ test "any such actuator holds any setpoint that it can on average" {
     redesign_interval: 100,
   }
 
-  expect Scenario { settings, actuator, level, rise: 0.0 }.run().mean().is_near(level, 0.2)
+  trial = Trial { ..Trial(settings), actuator, level, rise: 0.0 }.after(8000)
+  expect mean_reading(trial).is_near(level, 0.2)
 }
 
 test "it holds the setpoint when readings are lost too" {
   loss = each(Loss.last_of(1, 10), :last_of(1, 2), :last_of(9, 10))
   actuator = each(Actuator.staged(100.0), :staged(25.0), :pulsed(10))
-  expect Scenario { settings: slow_oven(), actuator, loss, rise: 0.0 }.run()
-    .mean()
-    .is_near(100.0, 0.2)
-}
-
-// Runs a heater with stages of 5, which is under manual control if that command is given.
-fn heat(
-  edit running: Regulator,
-  edit process: Process,
-  setpoint: F64,
-  manual: F64? = none,
-) -> List<F64> {
-  for _ in 0..500 {
-    _ = running.step(setpoint, 100.0 + process.reading())
-    if manual is some(command) { running.override(command) }
-    applied = (running.command() / 5.0).round() * 5.0
-    running.report_applied(applied)
-    process.apply(applied - 40.0)
-  }
-
-  copy process.readings.last_items(500)
+  trial = Trial { ..Trial(slow_oven()), actuator, loss, rise: 0.0 }.after(8000)
+  expect mean_reading(trial).is_near(100.0, 0.2)
 }
 
 test "it doesn't wind up in a large move, at a setpoint that's out of reach or under manual control" {
-  truth = Model.lags(2.0, [60.0], 2)
-  var running = Regulator(oven_settings(truth), 40.0), process = Process { truth }
-  expect heat(edit running, edit process, 150.0).all(rise => rise < 50.5)
+  var trial = Trial(oven_settings(Model.lags(2.0, [60.0], 2)))
+  (trial.actuator, trial.level, trial.rise) = (:staged(5.0), 150.0, 0.0)
+  trial.run_to(500)
+  expect trial.process.readings.all(rise => rise < 50.5)
 
-  (setpoint, manual) = each((400.0, none), (150.0, 88.0))
-  _ = heat(edit running, edit process, setpoint, manual)
-  rises = heat(edit running, edit process, 150.0)
+  (trial.level, trial.override) = each((400.0, none), (150.0, Override.manual(88.0)))
+  trial.run_to(1000)
+  (trial.level, trial.override) = (150.0, none)
+  trial.run_to(1500)
+  rises = trial.process.readings[1000..]
   expect rises.all(rise => rise > 49.5) and rises[120..].all(rise => rise < 50.5)
 }
 

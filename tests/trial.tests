@@ -3,11 +3,16 @@ import math { tau }
 import random
 import regulator { Model, Output, Regulator, Settings }
 import ../helpers { Process }
+import ./devices { Actuator, Loss, Noise, Override }
 
 // The command and the reading that a process starts at rest with.
 pub data Rest { command: F64, reading: F64 }
 
+// The process turns from the guess into another, by equal steps over this many samples.
+pub data Change { into: Model, at: Int = 2000, over: Int = 1 }
+
 pub data Trial {
+  settings: Settings,
   regulator: Regulator,
   // This works in departures from `rest`.
   process: Process,
@@ -16,14 +21,18 @@ pub data Trial {
   level: F64 = 100.0,
   rise: F64 = 10.0,
   hold: Int = 400,
-  // The standard deviation of the sensor's noise.
-  noise: F64 = 0.0,
+  change: Change? = none,
+  noise: Noise = :uniform(0.0),
+  loss: Loss? = none,
   rng: random.Rng = random.new(1),
+  override: Override? = none,
+  actuator: Actuator = :exact,
+  duty: F64 = 0.0,
   // The height of a load that cycles every 20 samples, and that's added to the command.
   swing: F64 = 0.0,
   // The true reading at each sample so far.
   readings: List<F64> = [],
-  // What each step returned.
+  // What the steps returned. Unless a reading has been lost, there's one for each sample.
   outputs: List<Output> = [],
 }
 
@@ -32,10 +41,17 @@ pub data Trial {
 pub fn Trial.new(settings: Settings, truth: Model? = none) -> Trial {
   rest = Rest { command: 40.0, reading: 100.0 }
   Trial {
+    settings,
     regulator: Regulator(settings, rest.command),
     process: Process { truth: truth else settings.guess },
     rest,
   }
+}
+
+pub fn Trial.paused(take self) -> Trial {
+  var trial = self
+  trial.regulator.pause_learning()
+  trial
 }
 
 // The number of the sample that comes next, counting from 0.
@@ -50,22 +66,60 @@ pub fn Trial.run_to(edit self, end: Size) {
   for sample in @sample()..end { _ = @step(@setpoint(sample)) }
 }
 
-// Runs one sample. A test that has to act partway through one can call its two halves.
-pub fn Trial.step(edit self, setpoint: F64) -> Output {
+// Returns the trial as it is just before the step of sample `end`.
+pub fn Trial.after(take self, end: Size) -> Trial {
+  var trial = self
+  trial.run_to(end)
+  trial
+}
+
+// Runs one sample, and returns none if its reading was lost. A test that has to act partway through
+// a sample can call the two halves.
+pub fn Trial.step(edit self, setpoint: F64) -> Output? {
   output = @ask_regulator(setpoint)
   @actuate()
   output
 }
 
-pub fn Trial.ask_regulator(edit self, setpoint: F64) -> Output {
-  output = @regulator.step(setpoint, @reading() + @noise * @rng.normal())
+// The step has to fail if the reading is lost, and to succeed if it isn't.
+pub fn Trial.ask_regulator(edit self, setpoint: F64) -> Output? {
+  if @loss is some(loss) and loss.strikes(@sample(), edit @rng) {
+    expect @regulator.step(setpoint, F64.nan()) fails :bad_reading(_)
+    return none
+  }
+
+  output = @regulator.step(setpoint, @reading() + @noise.draw(edit @rng))
   @outputs.push(output)
   output
 }
 
-// Passes the regulator's command to the process, which ends the sample.
+// Passes the command through any override and the actuator, and tells the regulator what they did.
 pub fn Trial.actuate(edit self) {
-  load = @swing * (tau * F64(@sample()) / 20.0).sin()
+  if @override is some(override) { @regulator.override(override.command()) }
+  applied = @actuator.output(@regulator.command(), @sample(), edit @duty)
+  if @actuator != :exact { @regulator.report_applied(applied) }
+  @apply(applied)
+}
+
+// Gives the process this command, which ends the sample.
+pub fn Trial.apply(edit self, command: F64) {
+  sample = @sample()
+  if @change is some(change) and change.at <= sample < change.at + change.over {
+    share = F64(sample + 1 - change.at) / F64(change.over)
+    @process.truth = part_way(@settings.guess, change.into, share)
+  }
+
+  load = @swing * (tau * F64(sample) / 20.0).sin()
   @readings.push(@reading())
-  @process.apply(@regulator.command() - @rest.command + load)
+  @process.apply(command - @rest.command + load)
+}
+
+// Only the command weights change gradually.
+fn part_way(from: Model, into: Model, share: F64) -> Model {
+  command_weights = List.filled_by(
+    into.command_weights.size,
+    age => (1.0 - share) * from.command_weights[age] + share * into.command_weights[age],
+  )
+
+  Model { ..into, command_weights }
 }
