@@ -60,6 +60,10 @@ pub fn Kind.model(self) -> Model {
   }
 }
 
+pub fn with_gain(model: Model, factor: F64) -> Model {
+  Model { ..model, command_weights: model.command_weights.map(weight => weight * factor) }
+}
+
 // A model with up to three poles or pairs of poles, which may ring or run away, and any zeros.
 pub fn random_model(edit rng: random.Rng) -> Model {
   var denominator: List<F64> = [1.0]

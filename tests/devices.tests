@@ -25,11 +25,19 @@ pub fn Loss.strikes(self, sample: Int, edit rng: random.Rng) -> Bool {
 }
 
 // What a trial reports by `override`.
-pub type Override = manual(F64)
+pub type Override =
+  | manual(F64)
+  // Moves by at most this much in a sample.
+  | rate_limit(F64)
+  // Keeps this many decimal places.
+  | rounding(Size)
 
-pub fn Override.command(self) -> F64 {
+// `last` is the command that the process had in the sample before.
+pub fn Override.command(self, given: F64, last: F64) -> F64 {
   match self {
     :manual(command) => command
+    :rate_limit(rate) => given.clamp(last - rate, last + rate)
+    :rounding(places) => given.round_to(places)
   }
 }
 

@@ -1,66 +1,61 @@
 // What a failed step does: time passes for every part of the regulator, and the command is held.
 import regulator { Learning, Model, Regulator, Settings }
 import ../helpers { Kind }
-import ./plant { Plant }
 import ./setups { unit_settings }
+import ./trial { Trial }
 
 // These fail by a bad reading, by a bad setpoint and by both.
 const bad_samples = [(1.0, F64.nan()), (1.0, 1000.5), (-1000.5, 0.3), (F64.nan(), F64.infinity())]
 
 test "readings that are lost while a move is on its way don't make it overshoot" {
   truth = Model.lags(1.0, [20.0], delay: 12)
-  var rig = Plant(truth, Settings { ..unit_settings(truth), redesign_interval: 100_000 })
-  rig.run(0.0)
-  rig.run(1.0, 4)
-  rig.loss = 1.0
-  rig.run(1.0, 6)
-  rig.loss = 0.0
-  rig.run(1.0)
-  expect rig.process.readings.all(reading => reading < 1.001)
-  expect rig.process.reading().is_near(1.0, 0.001)
+  var trial = Trial.at_zero(Settings { ..unit_settings(truth), redesign_interval: 100_000 })
+  trial.run(0.0)
+  trial.run(1.0, 4)
+  trial.run_without_readings(1.0, 6)
+  trial.run(1.0)
+  expect trial.process.readings.all(reading => reading < 1.001)
+  expect trial.process.reading().is_near(1.0, 0.001)
 }
 
 test "missed samples count toward the spacing of redesigns" {
   truth = Kind.slow.model()
-  var rig = Plant(truth, Settings { ..unit_settings(truth), redesign_interval: 125 })
-  rig.run(0.0, 120)
-  rig.run(1.0, 3)
-  expect rig.outputs[2].learning == :learned and rig.outputs[2].redesign == :not_due
-  expect rig.regulator.step(1.0, F64.nan()) fails :bad_reading(_)
-  rig.run(1.0, 1)
-  expect rig.outputs[0].redesign == :accepted
+  var trial = Trial.at_zero(Settings { ..unit_settings(truth), redesign_interval: 125 })
+  trial.run(0.0, 120)
+  trial.run(1.0, 3)
+  third = trial.latest_outputs()[2]
+  expect third.learning == :learned and third.redesign == :not_due
+  expect trial.regulator.step(1.0, F64.nan()) fails :bad_reading(_)
+  trial.run(1.0, 1)
+  expect trial.latest_outputs()[0].redesign == :accepted
 }
 
 // A window is 26 samples here, and a quarter of a time constant is 2.
 test "learning carries on after a short gap, and waits for one window after a longer one" {
   (gap, wait) = each((1, 0), (2, 0), (3, 26), (40, 26))
   truth = Kind.slow.model()
-  var rig = Plant(truth, unit_settings(truth))
-  rig.run(0.0)
-  rig.run(1.0, 3)
-  rig.loss = 1.0
-  rig.run(1.0, gap)
-  rig.loss = 0.0
+  var trial = Trial.at_zero(unit_settings(truth))
+  trial.run(0.0)
+  trial.run(1.0, 3)
+  trial.run_without_readings(1.0, gap)
 
   for sample in 0..30 {
-    rig.run(F64(sample % 2), 1)
+    learning = trial.step(F64(sample % 2))?.learning
 
     // After the longest gap, the window has nothing in it at first but the held command.
     idle: Learning = if gap > 26 and sample == 0 { :frozen } else { :waiting }
-    expect rig.outputs[0].learning == if sample < wait { idle } else { :learned }
+    expect learning == if sample < wait { idle } else { :learned }
   }
 }
 
 test "one lost reading in a move doesn't slam the command the other way" {
   truth = Model.lags(1.0, [30.0, 20.0])
-  var rig = Plant(truth, unit_settings(truth))
-  rig.run(0.0)
-  rig.run(5.0, 12)
-  rig.loss = 1.0
-  rig.run(5.0, 1)
-  rig.loss = 0.0
-  rig.run(5.0)
-  for output in rig.outputs { expect output.command > 0.0 }
+  var trial = Trial.at_zero(unit_settings(truth))
+  trial.run(0.0)
+  trial.run(5.0, 12)
+  trial.run_without_readings(5.0, 1)
+  trial.run(5.0)
+  for output in trial.latest_outputs() { expect output.command > 0.0 }
 }
 
 type Gap = Int where 1 <= it <= 24

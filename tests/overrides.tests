@@ -1,50 +1,42 @@
 import regulator { Model, Regulator }
-import ../helpers { Kind }
-import ./plant { Plant, settling, with_gain }
+import ../helpers { Kind, with_gain }
 import ./setups { oven_settings, unit_settings }
-import ./trial { Trial }
-
-// Runs with something between the regulator and the process, which may change each command.
-fn run_through(edit rig: Plant, setpoint: F64, actuator: fn(F64) -> F64) {
-  for _ in 0..settling {
-    applied = actuator(rig.regulator.step(setpoint, rig.process.reading()).command)
-    rig.regulator.override(applied)
-    rig.process.apply(applied)
-  }
-}
+import ./trial { Trial, settling }
 
 test "it learns under manual control, and takes over without a jump" {
   truth = each(Kind.quick, :reversed, :two_lags, :inverse_response).model()
-  var rig = Plant(truth, unit_settings(with_gain(truth, 4.0)))
-  for manual in [0.0, 2.0, -1.0, 0.0] { run_through(edit rig, 0.0, _ => manual) }
+  var trial = Trial.at_zero(unit_settings(with_gain(truth, 4.0)), truth)
+  for manual in [0.0, 2.0, -1.0, 0.0] {
+    trial.override = :manual(manual)
+    trial.run(0.0)
+  }
 
-  rig.run(0.0)
-  expect rig.outputs.all(output => output.command.abs() < 1e-3)
-  expect rig.departure() < 0.01
+  trial.override = none
+  trial.run(0.0)
+  expect trial.latest_outputs().all(output => output.command.abs() < 1e-3)
+  expect trial.departure() < 0.01
 }
 
 test "a rate limit that's reported doesn't spoil the fit" {
   truth = each(Kind.slow, :integrating, :two_lags).model()
-  var rig = Plant(truth, unit_settings(with_gain(truth, 2.0))), position = 0.0
-  for setpoint in [0.0, 1.0, 0.0, 0.0] {
-    run_through(edit rig, setpoint, command => {
-      position = command.clamp(position - 0.2, position + 0.2)
-      position
-    })
-  }
+  var trial = Trial.at_zero(unit_settings(with_gain(truth, 2.0)), truth)
+  trial.override = :rate_limit(0.2)
+  for setpoint in [0.0, 1.0, 0.0, 0.0] { trial.run(setpoint) }
 
-  expect rig.departure() < 0.01
+  trial.override = none
+  expect trial.departure() < 0.01
 }
 
 test "an actuator that rounds its commands doesn't hide a change of load" {
   truth = Kind.slow.model()
-  var rig = Plant(truth, unit_settings(truth))
+  var trial = Trial.at_zero(unit_settings(truth))
+  trial.override = :rounding(2)
   for load in [0.0, 2.0, -3.0] {
-    rig.process.load = load
-    run_through(edit rig, 0.0, command => command.round_to(2))
+    trial.process.load = load
+    trial.run(0.0)
   }
 
-  expect rig.regulator.model().drive().is_near(truth.drive(), 0.005)
+  expect trial.regulator.model().drive().is_near(truth.drive(), 0.005)
 }
 
 test "it takes over without a jump from manual control that came before the first reading" {
@@ -73,30 +65,27 @@ test "until the first reading, only the latest command matters" (kind: Kind, eve
 }
 
 // Changes the load at a steady setpoint, with an actuator that moves by at most `rate` in a sample.
-fn after_loads(truth: Model, rate: F64, loads: [F64]) -> Plant {
-  var rig = Plant(truth, unit_settings(truth)), position = 0.0
-  rig.cycle(3)
+fn after_loads(truth: Model, rate: F64, loads: [F64]) -> Trial {
+  var trial = Trial.at_zero(unit_settings(truth))
+  trial.cycle(3)
+  trial.override = :rate_limit(rate)
   for load in loads {
-    rig.process.load = load
-    for _ in 0..2 {
-      run_through(edit rig, 0.0, command => {
-        position = command.clamp(position - rate, position + rate)
-        position
-      })
-    }
+    trial.process.load = load
+    trial.run(0.0, 2 * settling)
   }
 
-  rig
+  trial.override = none
+  trial
 }
 
 test "a rate limit doesn't hide a change of load" {
-  var rig = after_loads(Kind.quick.model(), 0.2, [3.0])
-  expect rig.departure() < 0.03
+  var trial = after_loads(Kind.quick.model(), 0.2, [3.0])
+  expect trial.departure() < 0.03
 }
 
 test "changes of load don't spoil any fit, whatever the rate limit" {
-  var rig = after_loads(each(Kind.all).model(), each(0.2, 0.5, 2.0), [1.0, -2.0, 3.0, 0.5])
-  expect rig.departure() < 0.03
+  var trial = after_loads(each(Kind.all).model(), each(0.2, 0.5, 2.0), [1.0, -2.0, 3.0, 0.5])
+  expect trial.departure() < 0.03
 }
 
 test "an oven that was held too hot by hand falls back to its setpoint, with no undershoot" {

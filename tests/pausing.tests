@@ -2,9 +2,8 @@
 import math { tau }
 import regulator { Model, Regulator, Settings }
 import ../helpers { Kind }
-import ./plant { Plant, settling }
 import ./setups { oven_settings, unit_settings }
-import ./trial { Trial }
+import ./trial { Trial, settling }
 
 // Its window is 35 samples.
 fn oven(gain: F64 = 2.0) -> Model { Model.lags(gain, [30.0], 3) }
@@ -93,22 +92,19 @@ test "after a pause, learning waits for one window, even if a move is asked for"
 // A window is 26 samples here, and a gap of up to 2 is too short to start a wait of its own.
 test "missed samples count as part of a pause, and of the window after it" {
   truth = Kind.slow.model()
-  var rig = Plant(truth, unit_settings(truth))
-  rig.run(0.0)
-  rig.run(1.0, 3)
+  var trial = Trial.at_zero(unit_settings(truth))
+  trial.run(0.0)
+  trial.run(1.0, 3)
 
-  (loss_in_pause, missed_after) = each((1.0, 0), (1.0, 1), (0.0, 1), (0.0, 2))
-  rig.regulator.pause_learning()
-  rig.loss = loss_in_pause
-  rig.run(1.0, 1)
-  rig.regulator.resume_learning()
-  rig.loss = 1.0
-  rig.run(1.0, missed_after)
-  rig.loss = 0.0
+  (is_lost_in_pause, missed_after) = each((true, 0), (true, 1), (false, 1), (false, 2))
+  trial.regulator.pause_learning()
+  if is_lost_in_pause { trial.run_without_readings(1.0, 1) } else { trial.run(1.0, 1) }
+  trial.regulator.resume_learning()
+  trial.run_without_readings(1.0, missed_after)
 
   for sample in missed_after..30 {
-    rig.run(F64(sample % 2), 1)
-    expect rig.outputs[0].learning == if sample < 26 { :waiting } else { :learned }
+    learning = trial.step(F64(sample % 2))?.learning
+    expect learning == if sample < 26 { :waiting } else { :learned }
   }
 }
 
@@ -122,18 +118,18 @@ test "a load that's only on in a pause leaves the chosen response as it was" (
   height: i8,
 ) {
   truth = kind.model()
-  var rig = Plant(truth, unit_settings(truth))
-  rig.cycle(1)
-  rig.regulator.pause_learning()
+  var trial = Trial.at_zero(unit_settings(truth))
+  trial.cycle(1)
+  trial.regulator.pause_learning()
   for sample in 0..length {
-    rig.process.load = F64(height) / 25.0 * (tau * F64(sample) / F64(period)).cos()
-    rig.run(0.0, 1)
+    trial.process.load = F64(height) / 25.0 * (tau * F64(sample) / F64(period)).cos()
+    trial.run(0.0, 1)
   }
 
-  rig.process.load = 0.0
-  rig.regulator.resume_learning()
-  rig.run(0.0, 2 * settling)
-  expect rig.departure() < 0.03
+  trial.process.load = 0.0
+  trial.regulator.resume_learning()
+  trial.run(0.0, 2 * settling)
+  expect trial.departure() < 0.03
 }
 
 type Call = step(i8, i8) | miss | override(i8)

@@ -1,9 +1,9 @@
 // Actuators that only follow the command on average, and whose caller reports what they really got.
 import random
 import regulator { BadCommand, Model, PlausibleStep, Range, Regulator, Settings }
+import ../helpers { with_gain }
 import ./devices { Actuator, Loss, Override }
 import ./measures { controller_gain, mean_reading }
-import ./plant { with_gain }
 import ./setups { oven_settings }
 import ./trial { Trial }
 
