@@ -51,7 +51,7 @@ test "a setting at the edge of its rule is valid" {
   expect settings.first_invalid() is none
 }
 
-test "a setting just past that edge is named" {
+test "a setting just past the edge of its rule is named" {
   (settings, setting) = each(
     (Settings { ..oven(), time_constant: 1.9e16 }, Setting.time_constant),
     (Settings { ..oven(), memory: 0.999 }, Setting.memory),
@@ -89,7 +89,7 @@ test "a range of delays has the guess's, ends by 10,000 and is at most 100 wide"
   expect Regulator(settings, 40.0) succeeds
 }
 
-test "any other range of delays is invalid" {
+test "a range of delays that lacks the guess's, ends past 10,000 or is too wide is invalid" {
   (delay, shortest, longest) = each(
     (10, 11, 20),
     (10, 2, 9),

@@ -118,7 +118,7 @@ test "a sum of weights is stretched at most to where the misfit is the least sha
   expect fit.weights_with_sum_near(1, least / 2.0) == fit.weights
 }
 
-test "it's stretched only by errors that linger" {
+test "a sum of weights is stretched only by errors that linger" {
   (flip, stretches) = each((1.0, true), (-1.0, false))
   var rng = random.new(1), fit = Fit([1.0], [100.0], 1.0)
   for sample in 0..100 {

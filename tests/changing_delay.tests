@@ -108,7 +108,7 @@ test "a new delay isn't learned at a steady setpoint" {
   expect trial.outputs.all(output => output.learning == :frozen and output.model == oven())
 }
 
-test "nor is it learned in a pause" {
+test "a new delay isn't learned in a pause" {
   var trial = oven_trial()
   trial.run_to(400)
   trial.regulator.pause_learning()

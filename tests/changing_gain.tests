@@ -47,7 +47,7 @@ test "after a modest change, the reading stays near the setpoints and the respon
   expect unsettled_by(trial) <= 0.1 and departure_from(oven.changed(), trial) <= 0.5
 }
 
-test "slight noise doesn't bring a burst on" {
+test "slight noise doesn't bring on a burst after a change of gain" {
   oven = Oven { lags: [2.0], time_constant: 25.0, new_gain: 4.0 }
   trial = Trial { ..oven.trial(), noise: :uniform(0.05), rng: random.new(each(0..10)) }
   expect stray(trial.after(8000)) <= 5.0

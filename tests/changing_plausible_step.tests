@@ -147,7 +147,7 @@ test "the model is judged after the new number of samples" {
   expect trial.outputs[390].model.step_response(10).is_near(1.70, 0.01)
 }
 
-test "the new try outlasts a step that fails" {
+test "the try that a new step earns outlasts a step that fails" {
   var trial = trial_at(390)
   trial.regulator.set_plausible_step(wide)
   expect trial.regulator.step(110.0, F64.nan()) fails :bad_reading(_)
@@ -169,7 +169,7 @@ test "of several calls, the last one that succeeded counts" {
   expect trial.outputs == twin.outputs
 }
 
-test "the new try keeps its distance from the redesigns before and after it" {
+test "the try that a new step earns keeps its distance from the redesigns before and after it" {
   var trial = trial_at(398)
   trial.regulator.set_plausible_step(too_narrow)
   trial.run_to(399)
@@ -190,7 +190,7 @@ test "a call before every step gets a try in each interval, until one is accepte
   expect trial.outputs[330].redesign == :accepted
 }
 
-test "the new try waits for the end of a pause" {
+test "the try that a new step earns waits for the end of a pause" {
   var trial = trial_at(300)
   is_set_first = each(true, false)
   if is_set_first { trial.regulator.set_plausible_step(wide) }

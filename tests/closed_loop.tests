@@ -22,7 +22,7 @@ test "the chosen response comes back after the process's gain changes" {
   expect trial.departure() < 0.02
 }
 
-test "without redesigns, that response is lost" {
+test "without redesigns, a wrong gain loses the chosen response" {
   truth = Kind.slow.model()
   var trial = Trial.at_zero(
     Settings { ..unit_settings(truth), redesign_interval: 100_000 },
@@ -118,7 +118,7 @@ test "changes of load don't spoil the fit" {
   expect trial.departure() < 0.03
 }
 
-test "nor does one that comes in the middle of a move" {
+test "a change of load in the middle of a move doesn't spoil the fit" {
   truth = each(Kind.all).model()
   var trial = Trial.at_zero(unit_settings(truth))
   trial.cycle(3)
@@ -148,7 +148,7 @@ test "an outage of the sensor in the middle of a move doesn't spoil the fit" {
   expect trial.departure() < 0.03
 }
 
-test "nor does an outage that's shorter than the process's delay" {
+test "an outage that's shorter than the process's delay doesn't spoil the fit" {
   var trial = Trial.at_zero(
     unit_settings(Model.lags(1.5, [20.0], delay: 40)),
     Model.lags(1.0, [20.0], delay: 40),
@@ -193,7 +193,7 @@ test "an actuator that all but fails gets rejections, and the last controller ca
   expect trial.regulator.rejection() is none and trial.departure() < 0.02
 }
 
-test "so does one that fails altogether" {
+test "an actuator that fails altogether can get a rejection as implausible" {
   truth = Kind.slow.model()
   var trial = tuned(truth)
   trial.process.truth = with_gain(truth, 0.0)

@@ -47,7 +47,7 @@ test "a perfect guess keeps its response, if jitter is under a third of min_vari
   }
 }
 
-test "nor does that much noise move a perfect guess's delay, or spoil its response" {
+test "a perfect guess keeps its delay and its response in a range of delays, in slight noise" {
   var rng = random.new(each(0..60))
   lags = List.filled_by(1 + rng.below(3), _ => 2.0 + 18.0 * rng.float())
   delay = rng.below(40)

@@ -51,7 +51,7 @@ test "no loss of readings keeps a right guess from settling" {
   expect unsettled_by(Trial { ..Trial(settings), loss }.after(3200)) <= 0.1
 }
 
-test "nor does a sensor that's far slower than the chosen response" {
+test "a right guess settles with a sensor that's far slower than the chosen response" {
   var rng = random.new(each(0..20))
   trial = Trial { ..Trial(random_settings(edit rng)), loss: Loss.last_of(199, 200), hold: 3000 }
   expect unsettled_by(trial.after(12_000)) <= 0.1
@@ -78,7 +78,7 @@ test "nothing is learned while more than three in ten of the readings are lost" 
   expect has_learned(trial) == learns
 }
 
-test "nor do they over a long run, for a response that's far quicker than the process" {
+test "gaps don't unsettle a long run, even for a response that's far quicker than the process" {
   settings = oven_settings(Model.lags(2.0, [30.0, 20.0, 10.0], each(0, 2)), each(4.0, 5.0, 6.0))
   trial = Trial { ..Trial(settings), loss: Loss.last_of(1, each(3, 4, 5, 10)) }.after(16_000)
   expect unsettled_by(trial) <= 0.1

@@ -3,7 +3,7 @@ import ../helpers { Kind, with_gain }
 import ./setups { oven_settings, unit_settings }
 import ./trial { Trial, settling }
 
-test "it learns under manual control, and takes over without a jump" {
+test "the regulator learns under manual control, and takes over without a jump" {
   truth = each(Kind.quick, :reversed, :two_lags, :inverse_response).model()
   var trial = Trial.at_zero(unit_settings(with_gain(truth, 4.0)), truth)
   for manual in [0.0, 2.0, -1.0, 0.0] {
@@ -39,7 +39,7 @@ test "an actuator that rounds its commands doesn't hide a change of load" {
   expect trial.regulator.model().drive().is_near(truth.drive(), 0.005)
 }
 
-test "it takes over without a jump from manual control that came before the first reading" {
+test "there's no jump after manual control that came before the first reading" {
   var running = Regulator(unit_settings(Kind.slow.model()), 0.0)
   running.override(10.0)
   for _ in 0..1000 { expect running.step(10.0, F64.nan()) fails }

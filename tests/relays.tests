@@ -14,7 +14,7 @@ fn slow_oven() -> Settings {
   }
 }
 
-test "the reading ripples around the setpoint, and the model learns from what was applied" {
+test "under a relay, the reading ripples around the setpoint and the model learns the gain" {
   (settings, actuator, ripple) = each(
     (slow_oven(), Actuator.staged(100.0), 1.5),
     (slow_oven(), Actuator.staged(25.0), 0.5),
@@ -29,7 +29,7 @@ test "the reading ripples around the setpoint, and the model learns from what wa
   expect trial.readings[10_000..].all(reading => reading.is_near(100.0, ripple))
 }
 
-test "any such actuator holds any setpoint that it can on average" {
+test "a relay or a staged actuator holds any setpoint that it can on average" {
   set_time_limit(120s)
   var rng = random.new(each(0..50))
   time_constant = 10.0 + 20.0 * rng.float()
@@ -50,14 +50,14 @@ test "any such actuator holds any setpoint that it can on average" {
   expect mean_reading(trial).is_near(level, 0.2)
 }
 
-test "it holds the setpoint when readings are lost too" {
+test "a relay or a staged actuator holds the setpoint when readings are lost too" {
   loss = each(Loss.last_of(1, 10), :last_of(1, 2), :last_of(9, 10))
   actuator = each(Actuator.staged(100.0), :staged(25.0), :pulsed(10))
   trial = Trial { ..Trial(slow_oven()), actuator, loss, rise: 0.0 }.after(8000)
   expect mean_reading(trial).is_near(100.0, 0.2)
 }
 
-test "it doesn't wind up in a large move, at a setpoint that's out of reach or under manual control" {
+test "a staged heater doesn't wind up in a large move, out of reach or under manual control" {
   var trial = Trial(oven_settings(Model.lags(2.0, [60.0], 2)))
   (trial.actuator, trial.level, trial.rise) = (:staged(5.0), 150.0, 0.0)
   trial.run_to(500)
