@@ -48,6 +48,7 @@ pub type Actuator =
   | staged(F64)
   // Takes the command as its duty once in each period of this many samples, and is on first.
   | pulsed(Int)
+  | stuck(F64)
 
 // `duty` is how many samples of the present period a pulsed actuator is on for.
 pub fn Actuator.output(self, command: F64, sample: Int, edit duty: F64) -> F64 {
@@ -58,5 +59,6 @@ pub fn Actuator.output(self, command: F64, sample: Int, edit duty: F64) -> F64 {
       if sample % period == 0 { duty = command / 100.0 * F64(period) }
       100.0 * (duty - F64(sample % period)).clamp(0.0, 1.0)
     }
+    :stuck(position) => position
   }
 }

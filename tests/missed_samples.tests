@@ -1,7 +1,7 @@
 // What a failed step does: time passes for every part of the regulator, and the command is held.
-import regulator { Learning, Model, Regulator, Settings }
+import regulator { Learning, Model, Range, Regulator, Settings }
 import ../helpers { Kind }
-import ./setups { unit_settings }
+import ./setups { oven_settings, unit_settings }
 import ./trial { Trial }
 
 // These fail by a bad reading, by a bad setpoint and by both.
@@ -97,4 +97,20 @@ test "a process that's at its setpoint after a long outage is left alone" (
   running.override(5.0)
   for _ in 0..40 { expect running.step(0.0, F64.nan()) fails }
   for _ in 0..10 { expect running.step(F64(level), F64(level)).command == 5.0 }
+}
+
+test "a reading that really is out of range holds the command for as long as it stays there" {
+  settings = Settings { ..oven_settings(Model.lags(2.0, [30.0], 2)), readings: Range(-50.0, 120.0) }
+  var trial = Trial(settings).after(100)
+  for _ in 100..107 {
+    _ = trial.ask_regulator(100.0)
+    trial.apply(trial.regulator.command() + 80.0)
+  }
+
+  expect trial.outputs[106].command == 0.0
+  for _ in 107..1000 {
+    expect trial.regulator.step(100.0, trial.reading()) fails :bad_reading(_)
+    expect trial.regulator.command() == 0.0
+    trial.apply(trial.regulator.command() + 80.0)
+  }
 }

@@ -77,3 +77,37 @@ test "a report has to be in the actuator's range, and leaves the command alone" 
   expect running.report_applied(each(-1.0, 100.1, F64.nan())) fails BadCommand { .. }
   expect running.command() == 40.0
 }
+
+fn oven() -> Trial { Trial(oven_settings(Model.lags(2.0, [30.0], 2))) }
+
+test "nothing is learned from an actuator that's reported to be stuck" {
+  trial = Trial { ..oven(), actuator: :stuck(40.0) }.after(800)
+  expect trial.outputs.all(output => output.learning == :frozen and output.redesign == :not_due)
+  expect trial.outputs[799].command == 100.0
+}
+
+test "an override cancels a report that came before it" {
+  var trial = oven().after(100), twin = oven().after(100)
+  for sample in 100..200 {
+    _ = trial.ask_regulator(trial.setpoint(sample))
+    trial.regulator.report_applied(100.0)
+    trial.regulator.override(60.0)
+    trial.apply(60.0)
+  }
+
+  twin.override = :manual(60.0)
+  twin.run_to(200)
+  twin.override = none
+  expect trial.after(800).outputs == twin.after(800).outputs
+}
+
+test "a report stands through a step that fails" {
+  start = Trial { ..oven(), actuator: :staged(25.0), loss: Loss.last_of(1, 10) }
+  var trial = copy start
+  for sample in 0..2000 {
+    has_failed = trial.ask_regulator(trial.setpoint(sample)) is none
+    if has_failed { trial.apply(trial.applied) } else { trial.actuate() }
+  }
+
+  expect trial.outputs.size == 1800 and trial.outputs == start.after(2000).outputs
+}
