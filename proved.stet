@@ -1,6 +1,6 @@
 // Rules about a regulator's whole life, in terms of the settings that it was given. Each function
 // makes any calls at all, and its claim says what holds. They're only here for their proofs.
-import ./control/feedback { Sample }
+import ./control/law { Sample }
 import ./regulator { Model, PlausibleStep, Regulator, Settings }
 
 pub type Call =

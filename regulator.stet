@@ -9,8 +9,9 @@ must terminate
 
 import ./control/delay_range
 import ./control/design
-import ./control/feedback { Feedback, Sample }
+import ./control/feedback { Feedback }
 import ./control/forecast { Forecast }
+import ./control/law { Sample }
 import ./control/model as models
 import ./control/plausibility
 import ./control/tuner { Tuner }
@@ -86,8 +87,8 @@ pub type Regulator {
   tuner: Tuner,
 }
   // The feedback can run the controller in charge, and any that's designed for a later fit.
-  claim @feedback.suits(@tuner.controller.model)
-  claim @feedback.suits(Model { ..@learner.model, delay: @learner.candidates.delays.longest })
+  claim @feedback.law.suits(@tuner.controller.model)
+  claim @feedback.law.suits(Model { ..@learner.model, delay: @learner.candidates.delays.longest })
   claim @forecast.suits(Model { ..@learner.model, delay: @learner.candidates.delays.longest })
   claim @learner.candidates.delays.has(@tuner.controller.model.delay)
   // No redesign is of a size that would hang the caller or run it out of memory.
@@ -150,7 +151,7 @@ pub fn Regulator.step(edit self, setpoint: F64, reading: F64) -> Output fails St
   spec is_good_reading = (old @readings).low <= reading <= (old @readings).high
   spec is_good_setpoint = (old @readings).low <= setpoint <= (old @readings).high
   spec is_new_setpoint = (old @feedback.last_sample)?.setpoint != setpoint
-  spec commands = old @learner.gate.recent + [old @feedback.applied]
+  spec commands = old @learner.gate.recent + [old @feedback.actuator.applied]
 
   claim if succeeds {
     identical(result.command, @command()) and identical(result.model, @model())
@@ -240,7 +241,7 @@ pub fn Regulator.step(edit self, setpoint: F64, reading: F64) -> Output fails St
     @learner.gate.prompted_for == max(0, old @learner.gate.prompted_for - 1)
   }
 
-  applied = @feedback.applied
+  applied = @feedback.actuator.applied
   @forecast.advance(applied)
   @respond(Sample { setpoint, reading }) catch error {
     @feedback.miss(@forecast)
@@ -252,7 +253,7 @@ pub fn Regulator.step(edit self, setpoint: F64, reading: F64) -> Output fails St
   learning = @learner.observe(applied, reading, @forecast.change())
 
   // Whichever controller is in charge after the tick, it's for one of these two models.
-  prove @feedback.suits(@tuner.controller.model) and @feedback.suits(@learner.model)
+  prove @feedback.law.suits(@tuner.controller.model) and @feedback.law.suits(@learner.model)
   redesign: Redesign = if learning == :paused {
     @tuner.count_sample()
     :not_due
@@ -261,7 +262,7 @@ pub fn Regulator.step(edit self, setpoint: F64, reading: F64) -> Output fails St
   }
 
   if redesign is :accepted { @forecast.go_by(@learner.model) }
-  Output { command: @feedback.command, model: @learner.model, learning, redesign }
+  Output { command: @feedback.actuator.command, model: @learner.model, learning, redesign }
 }
 
 // Works out the next command, or fails and changes nothing.
@@ -282,7 +283,7 @@ pub fn Regulator.override(edit self, command: F64) fails BadCommand {
   spec goes_partway = (old self).recent_commands().last() is some(had)
     and (had < command < given or given < command < had)
 
-  claim fails == not (@feedback.limits.low <= command <= @feedback.limits.high)
+  claim fails == not (@feedback.law.limits.low <= command <= @feedback.law.limits.high)
   claim identical(@command(), if succeeds { command } else { given })
   claim identical(@applied_command(), if succeeds { command } else { (old self).applied_command() })
   claim identical(@controller(), (old self).controller())
@@ -302,14 +303,14 @@ pub fn Regulator.override(edit self, command: F64) fails BadCommand {
     @learner.gate.prompted_for == old @learner.gate.prompted_for
   }
 
-  if not @feedback.limits.has(command) { fail BadCommand { command } }
+  if not @feedback.law.limits.has(command) { fail BadCommand { command } }
 
   if @asks_for_move(command) { @learner.prompt() }
   @feedback.override(command)
 }
 
 fn Regulator.asks_for_move(self, command: F64) -> Bool {
-  given = @feedback.command
+  given = @feedback.actuator.command
 
   // An actuator that lags behind is making the regulator's own move, which may answer a load.
   if @learner.gate.recent.last() is some(had) and min(had, given) < command < max(had, given) {
@@ -325,14 +326,14 @@ fn Regulator.asks_for_move(self, command: F64) -> Bool {
 // and the regulator moves its own command to wherever it has to be for the reading to average out
 // at the setpoint.
 pub fn Regulator.report_applied(edit self, applied: F64) fails BadCommand {
-  claim fails == not (@feedback.limits.low <= applied <= @feedback.limits.high)
+  claim fails == not (@feedback.law.limits.low <= applied <= @feedback.law.limits.high)
   claim if succeeds { identical(@applied_command(), applied) } else { identical(self, old self) }
 
   // It leaves the command, the model and the controller alone, and doesn't ask for a move.
   claim identical(@command(), (old self).command())
   claim identical(self, Regulator { ..old self, feedback: @feedback })
 
-  if not @feedback.limits.has(applied) { fail BadCommand { command: applied } }
+  if not @feedback.law.limits.has(applied) { fail BadCommand { command: applied } }
   @feedback.report_applied(applied)
 }
 
@@ -392,10 +393,10 @@ pub fn Regulator.set_plausible_step(edit self, plausible_step: PlausibleStep)
 }
 
 // The command that the actuator is taken to have been given. `report_applied` doesn't change it.
-pub fn Regulator.command(self) -> F64 { @feedback.command }
+pub fn Regulator.command(self) -> F64 { @feedback.actuator.command }
 
 // What the actuator is taken to be applying, which is that command unless it's been reported.
-internal fn Regulator.applied_command(self) -> F64 { @feedback.applied }
+internal fn Regulator.applied_command(self) -> F64 { @feedback.actuator.applied }
 
 // The latest fit.
 pub fn Regulator.model(self) -> read Model { @learner.model }
@@ -424,13 +425,13 @@ spec fn is_allowed(delays: DelayRange, guess: Model) -> Bool {
 internal spec fn Regulator.follows(self, settings: Settings) -> Bool {
   pole = (-1.0 / settings.time_constant).exp()
   identical(@readings, settings.readings)
-    and identical(@feedback.limits, settings.commands)
+    and identical(@feedback.law.limits, settings.commands)
     and identical(@learner.gate.min_variation, settings.min_variation)
     and @learner.gate.window == settings.window()
     and @learner.candidates.delays == settings.delay_range()
     and @learner.model.order() == settings.guess.order()
     and @learner.model.command_weights.size == settings.guess.command_weights.size
-    and identical(@feedback.pole, pole)
+    and identical(@feedback.law.pole, pole)
     and identical(@tuner.needs.pole, pole)
     and identical(@tuner.needs.plausible_step, settings.plausible_step)
     and identical(@tuner.needs.max_condition, settings.max_condition)

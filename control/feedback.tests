@@ -26,19 +26,19 @@ fn Rig.new(truth: Model, limit: F64 = 1e6, chosen: F64 = time_constant) -> Rig {
 }
 
 fn Rig.respond(edit self, sample: Sample) -> Bool {
-  @forecast.advance(@feedback.applied)
+  @forecast.advance(@feedback.actuator.applied)
   @feedback.respond(@controller, sample, @forecast)
 }
 
 fn Rig.miss(edit self) {
-  @forecast.advance(@feedback.applied)
+  @forecast.advance(@feedback.actuator.applied)
   @feedback.miss(@forecast)
 }
 
 fn Rig.run(edit self, setpoint: F64, samples: Size) {
   for _ in 0..samples {
     expect @respond(Sample { setpoint, reading: @process.reading() })
-    @process.apply(@feedback.command)
+    @process.apply(@feedback.actuator.command)
   }
 }
 
@@ -102,7 +102,7 @@ test "the error from a load dies away at the chosen rate" {
 test "a command that's held at its limit doesn't wind up" {
   var rig = Rig(each(Kind.slow, :quick, :two_lags).model(), limit: 1.0)
   rig.run(5.0, 1000)
-  expect rig.feedback.command == 1.0
+  expect rig.feedback.actuator.command == 1.0
 
   rig.run(0.5, 100)
   expect rig.process.reading().is_near(0.5, 0.01)
@@ -123,7 +123,7 @@ test "a loop at rest keeps its command, from the start and under a new controlle
   forecast = Forecast(first.model, 0, time_constant, 37.0)
   for controller in [first, first, second, second] {
     expect feedback.respond(controller, Sample { setpoint: 1e9, reading: 1e9 }, forecast)
-    expect feedback.command == 37.0
+    expect feedback.actuator.command == 37.0
   }
 }
 
@@ -136,7 +136,7 @@ test "a loop at rest keeps its command under a controller with another delay" (a
   forecast = Forecast(first.model, 20, time_constant, 37.0)
   for controller in [first, first, second, second] {
     expect feedback.respond(controller, Sample { setpoint: 1e9, reading: 1e9 }, forecast)
-    expect feedback.command == 37.0
+    expect feedback.actuator.command == 37.0
   }
 }
 
@@ -150,7 +150,7 @@ test "a controller with another delay allows for the commands that are on their 
   pole = pole_of(time_constant)
   var rig = Rig(Model.lags(1.0, [20.0], new_delay))
   new_controller = replace(edit rig.controller, Rig(Model.lags(1.0, [20.0], old_delay)).controller)
-  rig.feedback = Feedback(rig.controller, 20, pole, rig.feedback.limits, 0.0)
+  rig.feedback = Feedback(rig.controller, 20, pole, rig.feedback.law.limits, 0.0)
   rig.run(1.0, 1)
   for event in events.first_items(30) {
     match event {
@@ -162,7 +162,7 @@ test "a controller with another delay allows for the commands that are on their 
       }
     }
 
-    rig.process.apply(rig.feedback.command)
+    rig.process.apply(rig.feedback.actuator.command)
   }
 
   // While gaps keep coming, a command isn't the controller's own, but a mean of several.
@@ -181,7 +181,7 @@ test "a controller with another delay allows for the commands that are on their 
 test "an overflow holds the command, and passes" {
   var rig = Rig(Kind.slow.model())
   expect not rig.respond(Sample { setpoint: 1e308, reading: 0.0 })
-  expect rig.feedback.command == 0.0
+  expect rig.feedback.actuator.command == 0.0
 
   expect rig.respond(Sample { setpoint: 0.0, reading: 0.0 })
   rig.run(1.0, 200)

@@ -1,4 +1,5 @@
 // Notices when the gaps in the readings keep coming, so that the next one can be planned for.
+import ../numeric/polynomial { samples_in }
 
 // Gaps keep coming if there are at most this many readings between two for each one that's lost.
 const most_readings_per_loss = 2.0
@@ -26,7 +27,7 @@ pub type Gaps {
 
 // `pole` is the chosen response's.
 pub fn Gaps.new(pole: F64) -> Gaps {
-  Gaps { longest_run: longest_run_in_time_constants / (1.0 - pole) }
+  Gaps { longest_run: samples_in(longest_run_in_time_constants, pole) }
 }
 
 pub fn Gaps.count_miss(edit self, expected_change: F64) {

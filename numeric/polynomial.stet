@@ -58,6 +58,13 @@ pub const longest_time_constant = 2e16
 // The pole of a motion that shrinks by a factor of e in `time_constant` samples.
 pub fn pole_of(time_constant: F64) -> F64 { (-1.0 / time_constant).exp() }
 
+// These two convert between samples and a pole's time constants. They take `1 - pole`, the share of
+// a motion that dies away in one sample, for one over the time constant. That makes a time constant
+// half a sample to a sample longer than the one that `pole_of` was given.
+pub fn samples_in(time_constants: F64, pole: F64) -> F64 { time_constants / (1.0 - pole) }
+
+pub fn time_constants_in(samples: F64, pole: F64) -> F64 { samples * (1.0 - pole) }
+
 pub fn with_poles(poles: [F64]) -> List<F64> {
   claim result.size == poles.size + 1
 

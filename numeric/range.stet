@@ -5,3 +5,5 @@ pub fn Range.new(low: F64, high: F64) -> Range { Range { low, high } }
 
 // No range has NaN.
 pub fn Range.has(self, value: F64) -> Bool { @low <= value <= @high }
+
+pub fn Range.nearest(self, value: F64) -> F64 { value.clamp(@low, @high) }
