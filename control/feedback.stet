@@ -1,29 +1,19 @@
 // Runs a controller's law through all that happens to a real loop: lost readings, overrides and
 // arithmetic that overflows.
-import ../numeric/polynomial { samples_in, time_constants_in }
 import ../numeric/range { Range }
 import ./actuator { Actuator }
 import ./design { Controller }
 import ./forecast { Forecast }
-import ./gaps { Gap, Gaps }
+import ./gaps { Gaps }
 import ./law { Law, Sample }
-
-// With the longest delay, a process under a held command has about settled after this long.
-const longest_gap_in_time_constants = 3.0
-
-// By this time, any response has all but ended.
-const horizon_in_time_constants = 20.0
-
-// The actuator in one sample, and the change in the reading that was then forecast.
-data Held { actuator: Actuator, expected_change: F64 }
+import ./open_gap { Missed, OpenGap }
+import ./planning { mean_command_over }
 
 pub type Feedback {
   pub readonly law: Law,
   pub readonly actuator: Actuator,
   pub readonly last_sample: Sample? = none,
-  // The commands of the samples that have been missed since then, oldest first. Of a gap that's
-  // over the longest, it has just enough of the latest ones to show that.
-  missed: List<Held> = [],
+  open_gap: OpenGap,
   gaps: Gaps,
 }
   claim @law.limits.low <= @actuator.command <= @law.limits.high
@@ -42,6 +32,7 @@ pub fn Feedback.new(
   Feedback {
     law: Law(controller, longest_delay, pole, limits),
     actuator: Actuator(command, :following),
+    open_gap: OpenGap(),
     gaps: Gaps(pole),
   }
 }
@@ -60,15 +51,17 @@ pub fn Feedback.respond(
   claim @law.suits(controller.model)
 
   var next = copy self
-  if @last_sample is some(last) {
-    next.gaps.count_reading(sample.reading - last.reading, forecast.change())
+  match @last_sample {
+    none => next.law.rest_at(sample.reading, @actuator)
+    some(last) => if not @open_gap.is_empty() {
+      next.close_gap(controller, last, sample, forecast.change())
+    }
   }
 
-  held = @held(forecast)
-  next.catch_up(controller, sample, held)
+  next.gaps.count_reading()
   next.law.advance(controller, sample, @actuator)
   command = if next.gaps.recurring() is some(gap) {
-    next.mean_command_over(gap, controller, sample, forecast)
+    mean_command_over(gap, next.law, controller, sample, forecast)
   } else {
     next.law.wanted
   }
@@ -85,9 +78,7 @@ pub fn Feedback.respond(
 // Moves on by one sample that had no reading, and holds the command.
 pub fn Feedback.miss(edit self, forecast: Forecast) {
   if @last_sample is none { return }
-  if @is_gap_long() { _ = @missed.remove(0) }
-  @missed.push(@held(forecast))
-  @gaps.count_miss(forecast.change())
+  @open_gap.add(Missed { actuator: @actuator, expected_change: forecast.change() }, @law)
 }
 
 pub fn Feedback.override(edit self, command: F64) {
@@ -98,73 +89,32 @@ pub fn Feedback.override(edit self, command: F64) {
 
 pub fn Feedback.report_applied(edit self, applied: F64) { @actuator.report_applied(applied) }
 
-fn Feedback.held(self, forecast: Forecast) -> Held {
-  Held { actuator: @actuator, expected_change: forecast.change() }
-}
-
-fn Feedback.is_gap_long(self) -> Bool {
-  past_delay = @missed.size - @law.reach()
-  past_delay > 0 and time_constants_in(F64(past_delay), @law.pole) > longest_gap_in_time_constants
-}
-
-// Runs through the samples that were missed, as if they had led up to this one in a straight line.
-// Otherwise a gap's whole movement would look like one jump, and the command would get a kick.
-// After a long gap the line is level, since the last sample says little about the present. If gaps
-// keep coming, the line's errors would feed on each other, so the readings follow the forecast.
-fn Feedback.catch_up(edit self, controller: Controller, sample: Sample, latest: Held) {
-  proved require @law.suits(controller.model)
-
-  if @last_sample is not none and @missed.is_empty() { return }
-
-  is_long = @is_gap_long()
-  missed = replace(edit @missed, [])
-  start = if @last_sample is some(last) and not is_long { last } else { sample }
-
-  // This has the sample before the missed ones first.
-  var between = List.filled_by(
-    missed.size + 1,
-    index => start.toward(sample, F64(index) / F64(missed.size + 1)),
-  )
-
-  if @gaps.recurring() is some(gap) {
-    var reading = sample.reading
-    for index, held in reverse missed + [latest] {
-      reading -= held.expected_change + gap.drift
-      between[index].reading = reading
-    }
-  }
-
-  if @last_sample is none or is_long {
-    @law.rest_at(between[0].reading, (missed.first() else latest).actuator)
-  }
-
-  for index, held in missed { @law.advance(controller, between[index + 1], held.actuator) }
-}
-
-// A command that's meant for one sample would overshoot if it were held through a gap. This is the
-// mean of those that the controller would give in that time, if the readings went as forecast.
-fn Feedback.mean_command_over(
-  self,
-  gap: Gap,
+// Runs the law through the samples that were missed between `last` and `sample`. Otherwise a gap's
+// whole movement would look like one jump, and the command would get a kick.
+fn Feedback.close_gap(
+  edit self,
   controller: Controller,
+  last: Sample,
   sample: Sample,
-  forecast: Forecast,
-) -> F64 {
-  proved require @law.suits(controller.model)
+  closing_change: F64,
+) {
+  proved require @law.suits(controller.model) and not @open_gap.is_empty()
 
-  var ahead = copy @law, foreseen = copy forecast, next = sample
-  var command = @law.limits.nearest(@law.wanted), total = 0.0
+  gap = replace(edit @open_gap, OpenGap())
+  @gaps.count_gap(gap.summary(sample.reading - last.reading, closing_change))
 
-  // Past the horizon, the last command stands for the rest.
-  horizon = F64(@law.reach()) + samples_in(horizon_in_time_constants, @law.pole)
-  samples = min(gap.length, horizon).to_int_clamped(0, Int.max_value())
-  for _ in 0..samples {
-    total += command
-    foreseen.advance(command)
-    next.reading += foreseen.change() + gap.drift
-    ahead.advance(controller, next, Actuator(command, :following))
-    command = @law.limits.nearest(ahead.wanted)
+  // They're taken to have been on a straight line, which is level if the gap was long.
+  is_long = gap.is_long(@law)
+  var between = gap.straight_samples(if is_long { sample } else { last }, sample)
+
+  // If gaps keep coming, the line's errors would feed on each other.
+  if @gaps.recurring() is some(recurring) {
+    readings = gap.foreseen_readings(recurring, closing_change, sample.reading)
+    for index, edit each in between { each.reading = readings[index] }
   }
 
-  command + (total - command * F64(samples)) / (gap.length + 1.0)
+  if is_long { @law.rest_at(between[0].reading, gap.latest[0].actuator) }
+  for index, missed in gap.latest {
+    @law.advance(controller, between[index + 1], missed.actuator)
+  }
 }

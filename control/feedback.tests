@@ -2,6 +2,7 @@ import random
 import ../helpers { Kind, Process, are_near, chosen_response, random_model }
 import ../numeric/polynomial { pole_of }
 import ./design { Requirements }
+import ./gaps { Gap }
 import ./model { Model }
 import ./plausibility { PlausibleStep }
 
@@ -186,4 +187,27 @@ test "an overflow holds the command, and passes" {
   expect rig.respond(Sample { setpoint: 0.0, reading: 0.0 })
   rig.run(1.0, 200)
   expect rig.process.reading().is_near(1.0, 1e-6)
+}
+
+// Loses every other reading twice, and returns the gap that's then planned for. The forecast is of
+// `while_missed` for each sample that's lost, and of `closing` for each of the others.
+fn gap_after_two(while_missed: F64, closing: F64, moved: F64) -> Gap? {
+  law = Rig(Kind.slow.model()).feedback.law
+  var gaps = Gaps(0.9)
+  for _ in 0..2 {
+    var gap = OpenGap()
+    gap.add(Missed { actuator: Actuator(0.0, :following), expected_change: while_missed }, law)
+    gaps.count_gap(gap.summary(moved, closing))
+    gaps.count_reading()
+  }
+
+  gaps.recurring()
+}
+
+test "the drift is what the forecast didn't explain, in each sample" {
+  expect gap_after_two(1.0, 2.0, moved: 9.0) == Gap { length: 1.0, drift: 3.0 }
+}
+
+test "a gap whose drift overflows isn't planned for" {
+  expect gap_after_two(F64.max_value(), F64.max_value(), moved: 0.0) is none
 }

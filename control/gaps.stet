@@ -14,11 +14,11 @@ pub data Gap {
   drift: F64,
 }
 
+// How much the reading should change in a sample of such a gap, given the forecast for that sample.
+pub fn Gap.foreseen_change(self, expected_change: F64) -> F64 { expected_change + @drift }
+
 pub type Gaps {
   longest_run: F64,
-  // The samples that have been missed since the last reading, and the change forecast for them.
-  missed: F64 = 0.0,
-  expected_change: F64 = 0.0,
   latest: Gap = Gap { length: 0.0, drift: 0.0 },
   // How many readings came in a row before that gap, and how many have come since.
   run_before: F64 = F64.infinity(),
@@ -30,25 +30,14 @@ pub fn Gaps.new(pole: F64) -> Gaps {
   Gaps { longest_run: samples_in(longest_run_in_time_constants, pole) }
 }
 
-pub fn Gaps.count_miss(edit self, expected_change: F64) {
-  @missed += 1.0
-  @expected_change += expected_change
+// Call this when a reading closes a gap, before that reading is counted.
+pub fn Gaps.count_gap(edit self, gap: Gap) {
+  @latest = gap
+  @run_before = @run
+  @run = 0.0
 }
 
-// `change` is since the last reading, and `expected_change` is just for this sample.
-pub fn Gaps.count_reading(edit self, change: F64, expected_change: F64) {
-  if @missed > 0.0 {
-    drift = (change - @expected_change - expected_change) / (@missed + 1.0)
-    self = Gaps {
-      longest_run: @longest_run,
-      latest: Gap { length: @missed, drift },
-      run_before: @run,
-      run: 0.0,
-    }
-  }
-
-  @run += 1.0
-}
+pub fn Gaps.count_reading(edit self) { @run += 1.0 }
 
 // The latest gap, if it came soon after another and the readings haven't done better since. One
 // whose drift overflowed is left out, or every later step would overflow too.

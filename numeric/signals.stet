@@ -47,13 +47,18 @@ pub fn Smoother.rest_at(edit self, value: F64) {
 // drift that gets it from `start` to `end`. There's a value after each change, and the last is
 // `end`.
 pub fn bridge(start: F64, end: F64, changes: [F64]) -> List<F64> {
+  require changes.size >= 1
   claim result.size == changes.size
 
-  drift = (end - start - changes.sum()) / F64(changes.size)
-  var values = List.filled(changes.size, end)
-  for index in reverse 1..changes.size {
-    values[index - 1] = values[index] - changes[index] - drift
-  }
+  leading_to(end, changes[1..], drift: (end - start - changes.sum()) / F64(changes.size))
+}
 
+// The values that a signal had before each of these changes, and then `end`, which they lead to.
+// `drift` comes on top of every change.
+pub fn leading_to(end: F64, changes: [F64], drift: F64 = 0.0) -> List<F64> {
+  claim result.size == changes.size + 1
+
+  var values = List.filled(changes.size + 1, end)
+  for index, change in reverse changes { values[index] = values[index + 1] - change - drift }
   values
 }

@@ -15,3 +15,4 @@ test "a smoother passes a step through each of its lags" {
 
 expect bridge(1.0, 7.0, [0.0, 0.0, 0.0]) == [3.0, 5.0, 7.0]
 expect bridge(1.0, 7.0, [3.0, 0.0, 0.0]) == [5.0, 6.0, 7.0]
+expect leading_to(7.0, [3.0, 1.0]) == [3.0, 6.0, 7.0]
