@@ -18,12 +18,15 @@ const rounding_share = 1e-12
 // An error of ten times the usual size is too large to be noise.
 const contradiction_in_usual_misfits = 100.0
 
+// With fewer samples than this, their misfit may be small by luck, so no sample contradicts them.
+const least_to_contradict_in_time_constants = 1.0
+
 pub type Candidates {
   pub readonly delays: DelayRange,
   // The shortest delay's is first.
   fits: List<Fit>,
   forgetting: F64,
-  luck_in_samples: F64,
+  time_constant: F64,
   // How many samples have been learned from, and the sum of their effects' squares. Both fade as
   // the misfits do.
   pub readonly sample_count: F64 = 0.0,
@@ -44,7 +47,7 @@ pub fn Candidates.new(first: Fit, delays: DelayRange, time_constant: F64) -> Can
     delays,
     fits: List.filled(delays.longest - delays.shortest + 1, first),
     forgetting: first.forgetting,
-    luck_in_samples: luck_in_time_constants * time_constant,
+    time_constant,
   }
 }
 
@@ -88,13 +91,14 @@ pub fn Candidates.refine(edit self, evidence: Evidence) -> Bool {
 }
 
 // Whether the latest sample would add too much to the least misfit to have come from the same
-// process as the earlier ones. With under a time constant of those, their misfit may be small by
-// luck. An endless memory takes all its samples to be from one process.
+// process as the earlier ones. An endless memory takes all its samples to be from one process.
 pub fn Candidates.is_contradicted(self, evidence: Evidence, present: Size) -> Bool {
   proved require @suit(evidence)
   require @delays.has(present)
 
-  if not (@forgetting < 1.0 and @sample_count > @luck_in_samples / 2.0) { return false }
+  has_enough = @sample_count > least_to_contradict_in_time_constants * @time_constant
+  if not (@forgetting < 1.0 and has_enough) { return false }
+
   best = @best_delay(present)
   usual = (@fit(best).misfit + rounding_share * @squared_effects) / @sample_count
   most = @fit(best).misfit + contradiction_in_usual_misfits * usual
@@ -144,6 +148,7 @@ pub fn Candidates.best_delay(self, present: Size) -> Size {
 }
 
 fn Candidates.is_clear_gain(self, before: F64, after: F64) -> Bool {
-  share = min(largest_share, (-@luck_in_samples / @sample_count).exp())
+  luck_in_samples = luck_in_time_constants * @time_constant
+  share = min(largest_share, (-luck_in_samples / @sample_count).exp())
   after < share * before and before - after > rounding_share * @squared_effects
 }

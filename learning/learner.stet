@@ -3,26 +3,17 @@ import ../control/delay_range { DelayRange }
 import ../control/model { Model }
 import ../numeric/polynomial { longest_time_constant, pole_of }
 import ./candidates { Candidates }
+import ./change_watch { ChangeWatch }
 import ./evidence { Evidence }
 import ./gate { Gate, Verdict }
 import ./least_squares { Fit }
+import ./warm_up { WarmUp }
 
 // A response is 95% done after this many time constants.
 const window_in_time_constants = 3.0
 
 // About two moves of the setpoint, so that a change in the process is caught up with in a few.
 const default_memory_in_windows = 2.0
-
-// A move has to go on for about this long before it tells one lag from another. Until then, noise
-// decides the weights of a model that has several.
-const warm_up_in_time_constants = 2.0
-
-// After a change, even one lag has to wait, or a longer delay would be taken for a loss of gain.
-const least_warm_up_after_change_in_time_constants = 1.0
-
-// A change that came before a move shows within about this long of the first sample that's learned
-// from.
-const onset_in_time_constants = 0.2
 
 // After a change, the gain is this many times less sure than the rest of the model. Otherwise a
 // small move could be explained by another lag or delay before it had outweighed the old gain.
@@ -55,14 +46,10 @@ pub type Learner {
   time_constant: F64,
   // A fit of no samples, which is as sure of its weights as one should be after a change.
   blank_fit: Fit,
-  // How many more samples the fit needs before it replaces the model.
-  warm_up: F64,
+  change_watch: ChangeWatch,
+  warm_up: WarmUp,
   // The mean of the model's drive, which fades by `memory`. Its last drive may be a fluke of noise.
   usual_drive: F64,
-  // How many samples in a row the gate has let through, leaving out those that were missed.
-  open_for: F64 = 0.0,
-  // Whether the fit was started by a change, which may have still been going on in its samples.
-  is_provisional: Bool = false,
   // Setting this does nothing until the next sample, so it can be set and cleared freely before
   // that.
   pub is_paused: Bool = false,
@@ -101,14 +88,10 @@ pub fn Learner.new(
     evidence: Evidence(guess, delays, time_constant),
     time_constant,
     blank_fit,
+    change_watch: ChangeWatch(time_constant),
+    warm_up: WarmUp.at_start(guess, time_constant),
     usual_drive: guess.drive(),
-    warm_up: warm_up_for(guess) * time_constant,
   }
-}
-
-// This is in time constants.
-fn warm_up_for(model: Model) -> F64 {
-  if model.order() > 1 { warm_up_in_time_constants } else { 0.0 }
 }
 
 // Makes the guess count for about as much as one sample in which the command changed by
@@ -153,9 +136,10 @@ pub fn Learner.observe(
   // Otherwise the fits change only in a warm-up, or to start afresh after a change in the process.
   claim result == :learned
     or identical(@candidates, old @candidates)
-    or (result == :waiting and old @warm_up > 0.0)
+    or (result == :waiting and (old @warm_up).is_running())
     or (result is :waiting | :overflowed
-      and (old @is_provisional or (old @candidates).is_contradicted(@evidence, old @model.delay)))
+      and ((old @change_watch).is_second_start_due()
+        or (old @candidates).is_contradicted(@evidence, old @model.delay)))
 
   // The weights are the ones that were fitted for the model's own delay.
   claim if result == :learned {
@@ -168,13 +152,13 @@ pub fn Learner.observe(
   if not @evidence.is_continuous { @gate.disturb() }
   verdict = @judge(command, is_missed: false)
   @evidence.add(command, reading, @trust(), expected_change)
-  @open_for = if verdict == :open { @open_for + 1.0 } else { 0.0 }
+  if @is_paused or verdict != :open { @change_watch.note_stop() }
   if @is_paused { return :paused }
 
   match verdict {
     :too_little_variation => :frozen
     :disturbed => :waiting
-    :open => @refit()
+    :open => @learn()
   }
 }
 
@@ -207,28 +191,30 @@ fn Learner.trust(self) -> F64 {
   (F64(max(0, @gate.calm_for - reach)) / F64(@gate.window - reach)).powi(2)
 }
 
-fn Learner.refit(edit self) -> Learning {
-  if @candidates.is_contradicted(@evidence, @model.delay) {
-    @start_afresh()
-    @is_provisional = true
-
-    // In the middle of a move, a change jolts the readings like a load, or may just be one.
-    if @open_for - 1.0 > onset_in_time_constants * @time_constant {
+// Adds the latest sample to the fit, which replaces the model once it has warmed up.
+fn Learner.learn(edit self) -> Learning {
+  is_contradicted = @candidates.is_contradicted(@evidence, @model.delay)
+  match @change_watch.judge(is_contradicted, has_samples: @candidates.sample_count > 0.0) {
+    :carry_on => {}
+    :start_afresh => @start_afresh()
+    :start_afresh_and_wait => {
+      @start_afresh()
       @gate.disturb()
       return :waiting
     }
-  } else if @is_provisional and @open_for == 1.0 and @candidates.sample_count > 0.0 {
-    // Such samples leave so large a misfit that no later one could contradict them.
-    @start_afresh()
-    @is_provisional = false
   }
 
   if not @candidates.refine(@evidence) { return :overflowed }
-  if @warm_up > 0.0 {
-    @warm_up -= 1.0
+  if @warm_up.is_running() {
+    @warm_up.count_sample()
     return :waiting
   }
 
+  @adopt_best_fit()
+  :learned
+}
+
+fn Learner.adopt_best_fit(edit self) {
   @model.delay = @candidates.best_delay(@model.delay)
 
   // Smoothed readings nearly predict themselves, so when no model explains the samples, the least
@@ -238,7 +224,6 @@ fn Learner.refit(edit self) -> Learning {
   @model.reading_weights = copy weights[..order]
   @model.command_weights = copy weights[order..]
   @usual_drive += (1.0 - @blank_fit.forgetting) * (@model.drive() - @usual_drive)
-  :learned
 }
 
 // No model explains the samples from both before and after a change, and the one that comes nearest
@@ -246,5 +231,5 @@ fn Learner.refit(edit self) -> Learning {
 // over.
 fn Learner.start_afresh(edit self) {
   @candidates.restart(@blank_fit.with_weights(@model.reading_weights + @model.command_weights))
-  @warm_up = max(warm_up_for(@model), least_warm_up_after_change_in_time_constants) * @time_constant
+  @warm_up = WarmUp.after_change(@model, @time_constant)
 }
