@@ -77,14 +77,14 @@ pub fn Evidence.causes(self, delay: Size) -> List<F64> {
 }
 
 // Moves on by one sample that had no reading.
-pub fn Evidence.miss(edit self, command: F64, expected_change: F64 = 0.0) {
+pub fn Evidence.miss(edit self, command: F64, expected_change: F64) {
   @unanswered.push(Stimulus { command, expected_change })
   if F64(@unanswered.size) > @longest_gap { @is_continuous = false }
   if not @is_continuous { @unanswered.clear() }
 }
 
 // Adds a sample, whose equation is multiplied by `trust`. A trust of 0 drops the earlier ones too.
-pub fn Evidence.add(edit self, command: F64, reading: F64, trust: F64, expected_change: F64 = 0.0) {
+pub fn Evidence.add(edit self, command: F64, reading: F64, trust: F64, expected_change: F64) {
   if not @is_continuous {
     @readings.rest_at(reading)
     @commands.rest_at(command)

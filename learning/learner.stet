@@ -120,12 +120,7 @@ pub fn Learner.prompt(edit self) { @gate.prompt() }
 // Takes the command that the process has had since the last sample, and the reading that followed.
 // `expected_change` is how much that reading was forecast to change, which only matters after a
 // gap.
-pub fn Learner.observe(
-  edit self,
-  command: F64,
-  reading: F64,
-  expected_change: F64 = 0.0,
-) -> Learning {
+pub fn Learner.observe(edit self, command: F64, reading: F64, expected_change: F64) -> Learning {
   claim (result == :paused) == @is_paused
   claim if @gate.is_quiet(old @model.delay) and not @is_paused { result == :frozen }
   claim result == :learned or identical(@model, old @model)
@@ -163,7 +158,7 @@ pub fn Learner.observe(
 }
 
 // Moves on by one sample that had no reading.
-pub fn Learner.miss(edit self, command: F64, expected_change: F64 = 0.0) {
+pub fn Learner.miss(edit self, command: F64, expected_change: F64) {
   @evidence.miss(command, expected_change)
   _ = @judge(command, is_missed: true)
 }
