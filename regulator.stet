@@ -443,7 +443,7 @@ internal spec fn Regulator.samples_since_design(self) -> Int { @tuner.elapsed }
 
 internal spec fn Regulator.recent_commands(self) -> [F64] { @learner.gate.recent }
 
-internal spec fn Regulator.is_redesign_owed(self) -> Bool { @tuner.is_stale }
+internal spec fn Regulator.is_redesign_owed(self) -> Bool { @tuner.is_redesign_owed }
 
 internal spec fn Regulator.calm_samples(self) -> Int { @learner.gate.calm_for }
 

@@ -29,8 +29,9 @@ pub data Settings {
   // The fewest samples from one redesign to the next.
   redesign_interval: Size,
   // A sample's importance to the fit shrinks by a factor of e once this many more have been
-  // learned from. The default is about six time constants. Unless it's infinite, the samples from
-  // before a clear change in the process are forgotten at once.
+  // learned from. The default is two windows. A window is three time constants, the longest delay
+  // and a sample for each weight, so a long delay makes the default long too. Unless it's infinite,
+  // the samples from before a clear change in the process are forgotten at once.
   memory: F64? = none,
   // A model is nearly singular if its design equation's condition number is over this.
   max_condition: F64 = 1e8,

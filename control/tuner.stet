@@ -13,9 +13,9 @@ pub type Tuner {
   pub readonly rejection: Rejection? = none,
   // The samples since the latest design, whether or not it was accepted, up to `interval`.
   pub readonly elapsed: Size = 0,
-  // Whether a redesign is owed, because the model has learned since then, or the plausible step
-  // has been set since a rejection. If not, one would give the same answer.
-  pub readonly is_stale: Bool = false,
+  // One is owed once the model has learned since then, or the plausible step has been set since a
+  // rejection. Otherwise a redesign would give the same answer.
+  pub readonly is_redesign_owed: Bool = false,
 }
   claim @needs.are_met_by(@controller)
 
@@ -29,10 +29,10 @@ pub fn Tuner.new(guess: Model, needs: Requirements, interval: Size) -> Tuner fai
 
 // Moves on by one sample, and redesigns if it's time to.
 pub fn Tuner.tick(edit self, model: Model, has_learned: Bool) -> Redesign {
-  spec is_due = (has_learned or old @is_stale) and old @elapsed + 1 >= old @interval
+  spec is_due = (has_learned or old @is_redesign_owed) and old @elapsed + 1 >= old @interval
 
   claim (result is not :not_due) == is_due
-  claim @is_stale == (not is_due and (has_learned or old @is_stale))
+  claim @is_redesign_owed == (not is_due and (has_learned or old @is_redesign_owed))
   claim @elapsed == if is_due { 0 } else { min(old @elapsed + 1, @interval) }
   claim match result {
     :not_due => identical(@rejection, old @rejection)
@@ -48,11 +48,11 @@ pub fn Tuner.tick(edit self, model: Model, has_learned: Bool) -> Redesign {
   }
 
   @count_sample()
-  if has_learned { @is_stale = true }
-  if not @is_stale or @elapsed < @interval { return :not_due }
+  if has_learned { @is_redesign_owed = true }
+  if not @is_redesign_owed or @elapsed < @interval { return :not_due }
 
   @elapsed = 0
-  @is_stale = false
+  @is_redesign_owed = false
   @controller = design.design(model, @needs) catch why {
     @rejection = why
     return :rejected(why)
@@ -68,7 +68,7 @@ pub fn Tuner.set_plausible_step(edit self, plausible_step: PlausibleStep) fails 
   if plausible_step.objection(@controller.model) is some(why) { fail why }
 
   @needs.plausible_step = plausible_step
-  if @rejection is not none { @is_stale = true }
+  if @rejection is not none { @is_redesign_owed = true }
 }
 
 // Moves on by one sample without redesigning. A redesign that's owed waits for a later tick.

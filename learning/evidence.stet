@@ -13,14 +13,14 @@ import ../numeric/signals { History, Smoother, bridge }
 const smoothing_in_time_constants = 0.5
 
 // Over a gap this short, even a poor forecast is close to the readings.
-const longest_gap_in_time_constants = 0.25
+const longest_bridge_in_time_constants = 0.25
 
 // The command that the process had in a sample, and the change in the reading that was forecast.
 data Stimulus { command: F64, expected_change: F64 }
 
 pub type Evidence {
   pub readonly delays: DelayRange,
-  longest_gap: F64,
+  longest_bridge: F64,
   readings: History,
   commands: History,
   // The samples that have had no reading since the last one that did.
@@ -48,7 +48,7 @@ pub fn Evidence.new(shape: Model, delays: DelayRange, time_constant: F64) -> Evi
   smoother = Smoother(pole_of(smoothing), shape.order() + 1)
   Evidence {
     delays,
-    longest_gap: longest_gap_in_time_constants * time_constant,
+    longest_bridge: longest_bridge_in_time_constants * time_constant,
     readings: History(shape.order() + 2),
     commands: History(delays.longest + shape.command_weights.size + 1),
     smoothers: List.filled(term_count, smoother),
@@ -79,7 +79,7 @@ pub fn Evidence.causes(self, delay: Size) -> List<F64> {
 // Moves on by one sample that had no reading.
 pub fn Evidence.miss(edit self, command: F64, expected_change: F64) {
   @unanswered.push(Stimulus { command, expected_change })
-  if F64(@unanswered.size) > @longest_gap { @is_continuous = false }
+  if F64(@unanswered.size) > @longest_bridge { @is_continuous = false }
   if not @is_continuous { @unanswered.clear() }
 }
 

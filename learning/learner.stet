@@ -12,7 +12,8 @@ import ./warm_up { WarmUp }
 // A response is 95% done after this many time constants.
 const window_in_time_constants = 3.0
 
-// About two moves of the setpoint, so that a change in the process is caught up with in a few.
+// Unless the delay is long, that's about two moves of the setpoint, so a change in the process is
+// caught up with in a few.
 const default_memory_in_windows = 2.0
 
 // After a change, the gain is this many times less sure than the rest of the model. Otherwise a
