@@ -250,6 +250,9 @@ pub fn Regulator.step(edit self, setpoint: F64, reading: F64) -> Output fails St
     fail error
   }
 
+  // Learning keeps the model's shape, and no delay that it can take is past the law's reach.
+  prove @feedback.law.reach()
+    >= @learner.candidates.delays.longest + @learner.model.command_weights.size
   learning = @learner.observe(applied, reading, @forecast.change())
 
   // Whichever controller is in charge after the tick, it's for one of these two models.

@@ -211,6 +211,10 @@ fn Learner.learn(edit self) -> Learning {
 }
 
 fn Learner.adopt_best_fit(edit self) {
+  claim @model.order() == (old @model).order()
+    and @model.command_weights.size == old @model.command_weights.size
+    and @candidates.delays.has(@model.delay)
+
   @model.delay = @candidates.best_delay(@model.delay)
 
   // Smoothed readings nearly predict themselves, so when no model explains the samples, the least
