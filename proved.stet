@@ -1,7 +1,7 @@
 // Rules about a regulator's whole life, in terms of the settings that it was given. Each function
 // makes any calls at all, and its claim says what holds. They're only here for their proofs.
 import ./control/law { Sample }
-import ./regulator { Model, PlausibleStep, Regulator, Settings }
+import ./regulator { Model, Output, PlausibleStep, Regulator, Settings }
 
 pub type Call =
   | step(F64, F64)
@@ -11,10 +11,52 @@ pub type Call =
   | pause
   | resume
 
-// A regulator, and the plausible step that it was last given and didn't refuse.
-pub data Outcome { regulator: Regulator, plausible_step: PlausibleStep }
+// A step that fails is still a sample. Any other call is taken or refused.
+type Reply = stepped(Output) | missed | taken | refused
 
-pub fn after_any_calls(settings: Settings, command: F64, calls: [Call]) -> Outcome {
+// Every law makes its calls here, so a new kind only has to be added to `Call` and to this.
+fn make_call(edit regulator: Regulator, call: Call) -> Reply {
+  match call {
+    :step(setpoint, reading) => {
+      output = regulator.step(setpoint, reading) catch _ { return :missed }
+      return :stepped(output)
+    }
+    :override(command) => regulator.override(command) catch _ { return :refused }
+    :report_applied(applied) => regulator.report_applied(applied) catch _ { return :refused }
+    :set_plausible_step(given) => regulator.set_plausible_step(given) catch _ { return :refused }
+    :pause => regulator.pause_learning()
+    :resume => regulator.resume_learning()
+  }
+
+  :taken
+}
+
+// A regulator, and its caller's own record of what it has been told.
+pub data Session {
+  regulator: Regulator,
+  // The last one that it was given and didn't refuse.
+  plausible_step: PlausibleStep,
+  is_paused: Bool = false,
+}
+
+fn Session.new(settings: Settings, command: F64) -> Session {
+  Session { regulator: Regulator(settings, command), plausible_step: settings.plausible_step }
+}
+
+fn Session.make(edit self, call: Call) -> Reply {
+  reply = make_call(edit @regulator, call)
+  if call is :set_plausible_step(given) and reply is :taken { @plausible_step = given }
+  if call is :pause | :resume { @is_paused = call is :pause }
+  reply
+}
+
+// Whether the regulator agrees with that record, and otherwise has the rules that it started with.
+spec fn Session.follows(self, settings: Settings) -> Bool {
+  @regulator.follows(Settings { ..settings, plausible_step: @plausible_step })
+    and @regulator.is_paused() == @is_paused
+}
+
+pub fn after_any_calls(settings: Settings, command: F64, calls: [Call]) -> Session {
   claim if succeeds {
     result.regulator.follows(Settings { ..settings, plausible_step: result.plausible_step })
   }
@@ -45,23 +87,14 @@ pub fn after_any_calls(settings: Settings, command: F64, calls: [Call]) -> Outco
       and result.regulator.model().command_weights.size == settings.guess.command_weights.size
   }
 
-  var running = Regulator(settings, command)
-  var plausible_step = settings.plausible_step
+  var session = Session(settings, command)
   for call in calls {
-    match call {
-      :step(setpoint, reading) => _ = running.step(setpoint, reading) catch _ { continue }
-      :override(applied) => running.override(applied) catch _ { continue }
-      :report_applied(applied) => running.report_applied(applied) catch _ { continue }
-      :set_plausible_step(given) => {
-        running.set_plausible_step(given) catch _ { continue }
-        plausible_step = given
-      }
-      :pause => running.pause_learning()
-      :resume => running.resume_learning()
-    }
+    invariant session.follows(settings)
+
+    _ = session.make(call)
   }
 
-  Outcome { regulator: running, plausible_step }
+  session
 }
 
 spec fn has_allowed_delay(model: Model, settings: Settings) -> Bool {
@@ -77,34 +110,20 @@ spec fn has_allowed_delay(model: Model, settings: Settings) -> Bool {
 pub fn design_times(settings: Settings, command: F64, calls: [Call]) -> List<Int> {
   claim if succeeds { are_spaced(result, settings.redesign_interval) }
 
-  var running = Regulator(settings, command), sample = 0
+  var session = Session(settings, command), sample = 0
   var times: List<Int> = [0]
-  var plausible_step = settings.plausible_step
   for call in calls {
     // No call changes the interval, and the regulator's count agrees with the caller's own.
-    invariant running.follows(Settings { ..settings, plausible_step })
-      and are_spaced(times, settings.redesign_interval)
+    invariant session.follows(settings) and are_spaced(times, settings.redesign_interval)
     invariant times.last() is some(latest)
-      and running.samples_since_design() == min(sample - latest, settings.redesign_interval)
+      and session.regulator.samples_since_design()
+        == min(sample - latest, settings.redesign_interval)
 
-    match call {
-      :step(setpoint, reading) => {
-        sample += 1
-        output = running.step(setpoint, reading) catch _ { continue }
-        if output.redesign is not :not_due {
-          // The new gap is the only one that isn't known to be wide enough already.
-          prove sample - times[times.size - 1] >= settings.redesign_interval
-          times.push(sample)
-        }
-      }
-      :override(applied) => running.override(applied) catch _ { continue }
-      :report_applied(applied) => running.report_applied(applied) catch _ { continue }
-      :set_plausible_step(given) => {
-        running.set_plausible_step(given) catch _ { continue }
-        plausible_step = given
-      }
-      :pause => running.pause_learning()
-      :resume => running.resume_learning()
+    if call is :step(_, _) { sample += 1 }
+    if session.make(call) is :stepped(output) and output.redesign is not :not_due {
+      // The new gap is the only one that isn't known to be wide enough already.
+      prove sample - times[times.size - 1] >= settings.redesign_interval
+      times.push(sample)
     }
   }
 
@@ -122,44 +141,27 @@ spec fn are_spaced(times: [Int], interval: Int) -> Bool {
 pub fn redesigns_come_when_due(settings: Settings, command: F64, calls: [Call]) -> Bool {
   claim if succeeds { result }
 
-  var running = Regulator(settings, command)
+  var session = Session(settings, command)
   var wait: Int = settings.redesign_interval
-  var is_owed = false, is_rejected = false, is_paused = false
-  var plausible_step = settings.plausible_step
+  var is_owed = false, is_rejected = false
   for call in calls {
     // The regulator's count and its note of what it owes agree with the caller's own.
-    invariant running.follows(Settings { ..settings, plausible_step })
-      and running.is_redesign_owed() == is_owed
-    invariant wait >= 0 and running.samples_since_design() + wait == settings.redesign_interval
-    invariant running.is_paused() == is_paused and (running.rejection() is not none) == is_rejected
+    invariant session.follows(settings) and session.regulator.is_redesign_owed() == is_owed
+    invariant wait >= 0
+      and session.regulator.samples_since_design() + wait == settings.redesign_interval
+    invariant (session.regulator.rejection() is not none) == is_rejected
 
-    match call {
-      :step(setpoint, reading) => {
-        wait = max(0, wait - 1)
-        output = running.step(setpoint, reading) catch _ { continue }
-        if output.learning == :learned { is_owed = true }
-        is_due = is_owed and wait == 0 and not is_paused
-        if (output.redesign is not :not_due) != is_due { return false }
-        if is_due {
-          (wait, is_owed) = (settings.redesign_interval, false)
-          is_rejected = output.redesign is :rejected(_)
-        }
-      }
-      :override(applied) => running.override(applied) catch _ { continue }
-      :report_applied(applied) => running.report_applied(applied) catch _ { continue }
-      :set_plausible_step(given) => {
-        running.set_plausible_step(given) catch _ { continue }
-        plausible_step = given
-        if is_rejected { is_owed = true }
-      }
-      :pause => {
-        running.pause_learning()
-        is_paused = true
-      }
-      :resume => {
-        running.resume_learning()
-        is_paused = false
-      }
+    reply = session.make(call)
+    if call is :set_plausible_step(_) and reply is :taken and is_rejected { is_owed = true }
+    if call is :step(_, _) { wait = max(0, wait - 1) }
+    :stepped(output) = reply else continue
+
+    if output.learning == :learned { is_owed = true }
+    is_due = is_owed and wait == 0 and not session.is_paused
+    if (output.redesign is not :not_due) != is_due { return false }
+    if is_due {
+      (wait, is_owed) = (settings.redesign_interval, false)
+      is_rejected = output.redesign is :rejected(_)
     }
   }
 
@@ -176,7 +178,7 @@ pub fn redesigns_go_by_the_step_in_force(
 ) -> ProofOnly<Bool> {
   claim if succeeds { result }
 
-  Outcome { regulator, plausible_step } = after_any_calls(settings, command, calls)
+  Session { regulator, plausible_step, .. } = after_any_calls(settings, command, calls)
   var running = copy regulator
   output = running.step(next.setpoint, next.reading)
   proof_only(
@@ -199,29 +201,17 @@ pub fn quiet_commands_freeze_the_model(
 ) -> ProofOnly<Bool> {
   claim if succeeds { result }
 
-  var running = Regulator(settings, command), applied = List<F64>()
-  var plausible_step = settings.plausible_step
+  var session = Session(settings, command), applied = List<F64>()
   for call in calls {
     // The commands that the regulator judges are the last ones in the caller's own record.
-    invariant running.follows(Settings { ..settings, plausible_step })
-    invariant identical(running.recent_commands(), last_of(applied, settings.window()))
+    invariant session.follows(settings)
+    invariant identical(session.regulator.recent_commands(), last_of(applied, settings.window()))
 
-    match call {
-      :step(setpoint, reading) => {
-        applied.push(running.applied_command())
-        _ = running.step(setpoint, reading) catch _ { continue }
-      }
-      :override(given) => running.override(given) catch _ { continue }
-      :report_applied(given) => running.report_applied(given) catch _ { continue }
-      :set_plausible_step(given) => {
-        running.set_plausible_step(given) catch _ { continue }
-        plausible_step = given
-      }
-      :pause => running.pause_learning()
-      :resume => running.resume_learning()
-    }
+    if call is :step(_, _) { applied.push(session.regulator.applied_command()) }
+    _ = session.make(call)
   }
 
+  var running = take session.regulator
   before = copy running.model()
   applied.push(running.applied_command())
   _ = running.step(next.setpoint, next.reading) catch _ {}
@@ -257,17 +247,8 @@ pub fn a_pause_holds_the_model_and_the_controller(
       and identical(paused.model(), running.model())
       and identical(paused.controller(), running.controller())
 
-    match call {
-      :step(setpoint, reading) => _ = paused.step(setpoint, reading) catch _ { continue }
-      :override(applied) => paused.override(applied) catch _ { continue }
-      :report_applied(applied) => paused.report_applied(applied) catch _ { continue }
-      :set_plausible_step(given) => paused.set_plausible_step(given) catch _ { continue }
-      :pause => paused.pause_learning()
-      :resume => {
-        paused.resume_learning()
-        break
-      }
-    }
+    _ = make_call(edit paused, call)
+    if call is :resume { break }
   }
 
   proof_only(
@@ -285,38 +266,19 @@ pub fn learning_waits_after_a_pause(
 ) -> ProofOnly<Bool> {
   claim if succeeds { result }
 
-  var running = Regulator(settings, command), is_paused = false
+  var session = Session(settings, command)
   spec var wait = 0
   spec var has_waited = true
-  var plausible_step = settings.plausible_step
   for call in calls {
     // While the caller's own count says to wait, the regulator's has at least as far to go.
-    invariant running.follows(Settings { ..settings, plausible_step })
-      and running.is_paused() == is_paused
-      and has_waited
-    invariant wait <= 0 or running.calm_samples() + wait <= settings.window()
+    invariant session.follows(settings) and has_waited
+    invariant wait <= 0 or session.regulator.calm_samples() + wait <= settings.window()
 
-    match call {
-      :step(setpoint, reading) => {
-        spec is_waiting = wait > 0
-        spec wait = if is_paused { settings.window() } else { wait - 1 }
-        output = running.step(setpoint, reading) catch _ { continue }
-        spec has_waited = has_waited and not (is_waiting and output.learning == :learned)
-      }
-      :override(applied) => running.override(applied) catch _ { continue }
-      :report_applied(applied) => running.report_applied(applied) catch _ { continue }
-      :set_plausible_step(given) => {
-        running.set_plausible_step(given) catch _ { continue }
-        plausible_step = given
-      }
-      :pause => {
-        running.pause_learning()
-        is_paused = true
-      }
-      :resume => {
-        running.resume_learning()
-        is_paused = false
-      }
+    reply = session.make(call)
+    if call is :step(_, _) {
+      spec has_learned = reply is :stepped(output) and output.learning == :learned
+      spec has_waited = has_waited and not (wait > 0 and has_learned)
+      spec wait = if session.is_paused { settings.window() } else { wait - 1 }
     }
   }
 
