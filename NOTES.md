@@ -53,7 +53,8 @@
 - A gap in the readings of up to a quarter of a time constant is learned from. It's bridged by the curve that the
   controller's model forecasts, tilted to meet the readings.
 - A sample that overflows the fit for any delay is left out of them all, and its step says `overflowed`.
-- A model that's rejected is still returned, and goes on learning.
+- A model that's rejected is still returned, keeps its delay, and goes on learning. The controller in charge keeps
+  the delay that it was designed for.
 
 ### Redesigns
 - The spacing is measured from the latest design, even a rejected one or the first. Missed and paused samples
@@ -64,6 +65,7 @@
   for the commands that the actuator really had over its own delay, even if that's a new one.
 
 ### Control
+- Any step that fails counts as a missed sample, even if its command overflowed.
 - What `report_applied` reports stands until the next override or step that succeeds. Control goes by halfway
   between the command and the report.
 - With such reports, the command may ripple past a limit for up to three time constants before it's kept from
@@ -76,4 +78,5 @@
 
 ### Refusals
 - `Regulator.new` checks `delays` last, so any other reason for a refusal comes first, even a rejected guess.
-- A new plausible step that's invalid is refused as that, even if it also rules out the controller in charge.
+- A new plausible step that's invalid is refused as that, in the words of `Regulator.new`, even if it also rules
+  out the controller in charge.
