@@ -48,13 +48,13 @@ pub fn Feedback.respond(
   proved require @law.suits(controller.model)
   claim result or identical(self, old self)
   claim identical(@law.limits, old @law.limits) and identical(@law.pole, old @law.pole)
-  claim @law.suits(controller.model)
+  claim @law.suits(controller.model) and @law.reach() == (old @law).reach()
 
-  var next = copy self
+  var next = Feedback { ..self, open_gap: OpenGap() }
   match @last_sample {
     none => next.law.rest_at(sample.reading, @actuator)
     some(last) => if not @open_gap.is_empty() {
-      next.close_gap(controller, last, sample, forecast.change())
+      next.catch_up(@open_gap, controller, last, sample, forecast.change())
     }
   }
 
@@ -90,17 +90,18 @@ pub fn Feedback.override(edit self, command: F64) {
 pub fn Feedback.report_applied(edit self, applied: F64) { @actuator.report_applied(applied) }
 
 // Runs the law through the samples that were missed between `last` and `sample`. Otherwise a gap's
-// whole movement would look like one jump, and the command would get a kick.
-fn Feedback.close_gap(
+// whole movement would look like one jump, and the command would get a kick. `closing_change` is
+// what was forecast for `sample`.
+fn Feedback.catch_up(
   edit self,
+  gap: OpenGap,
   controller: Controller,
   last: Sample,
   sample: Sample,
   closing_change: F64,
 ) {
-  proved require @law.suits(controller.model) and not @open_gap.is_empty()
+  proved require @law.suits(controller.model) and not gap.is_empty()
 
-  gap = replace(edit @open_gap, OpenGap())
   @gaps.count_gap(gap.summary(sample.reading - last.reading, closing_change))
 
   // They're taken to have been on a straight line, which is level if the gap was long.
